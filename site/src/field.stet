@@ -1,0 +1,158 @@
+// The rules of the crowd. Other modules can change a Field only by `hop` and `advance`, so these
+// rules hold whatever the pointer or anything else asks for.
+import ./grid { Block, Heading, Spot, cell_count }
+
+pub type Cell = gap | tile | wall | ambulance
+
+// The most neighbors, of the eight around it, that a tile may have before a hop and after it.
+pub type Limit = Int where 0 <= it <= 7
+
+pub const ambulance_length = 9
+pub const lane_top = 34
+pub const lane_bottom = 38
+pub const start = 13
+pub const finish = 114
+
+// The column just ahead of the ambulance.
+pub type Nose = Int where start <= it <= finish
+
+pub type Field { cells: List<Cell>, pub readonly limit: Limit, pub readonly nose: Nose }
+  where cells.size == cell_count
+  // The ambulance is one whole block, and nothing else shares its cells.
+  claim every index in 0..cell_count {
+    (@cells[index] == :ambulance) == ambulance_at(@nose).has(Spot.at_index(index))
+  }
+  // The numbers of tiles and gaps never change, and nor does the limit.
+  claim every method {
+    @count(:tile) == old @count(:tile) and @count(:gap) == old @count(:gap)
+  }
+  claim every method { @limit == old @limit }
+
+pub fn ambulance_at(nose: Nose) -> Block {
+  Block { left: nose - ambulance_length, top: lane_top, right: nose, bottom: lane_bottom }
+}
+
+// The ambulance stands at the start, and tiles fill every cell that's left.
+pub fn Field.new(limit: Limit, walls: Set<Spot>, gaps: Set<Spot>) -> Field {
+  cells = List.filled_by(cell_count, index => first_cell(Spot.at_index(index), walls, gaps))
+  Field { cells, limit, nose: start }
+}
+
+fn first_cell(spot: Spot, walls: Set<Spot>, gaps: Set<Spot>) -> Cell {
+  if ambulance_at(start).has(spot) { return :ambulance }
+  if walls.has(spot) { return :wall }
+  if gaps.has(spot) { :gap } else { :tile }
+}
+
+// Everything beyond the edge is wall.
+pub fn Field.at(self, spot: Spot) -> Cell {
+  if spot.is_on_grid() { @cells[spot.index()] } else { :wall }
+}
+
+pub fn Field.count(self, kind: Cell) -> Int { @cells.count(cell => cell == kind) }
+
+// ## Hopping
+
+// Walls and the ambulance crowd a tile just as other tiles do.
+pub fn Field.neighbors(self, spot: Spot) -> Int {
+  @filled(spot, -1, -1)
+    + @filled(spot, 0, -1)
+    + @filled(spot, 1, -1)
+    + @filled(spot, -1, 0)
+    + @filled(spot, 1, 0)
+    + @filled(spot, -1, 1)
+    + @filled(spot, 0, 1)
+    + @filled(spot, 1, 1)
+}
+
+fn Field.filled(self, spot: Spot, dx: Int, dy: Int) -> Int {
+  if @at(spot.shifted(dx, dy)) == :gap { 0 } else { 1 }
+}
+
+pub fn Field.can_hop(self, from: Spot, heading: Heading) -> Bool {
+  to = from.toward(heading)
+  if @at(from) != :tile or @at(to) != :gap { return false }
+
+  // The tile is one of the gap's neighbors now, but it won't be its own once it has hopped.
+  @neighbors(from) <= @limit and @neighbors(to) - 1 <= @limit
+}
+
+// How many of the eight cells around a spot aren't gaps. The claims count them by this, so that
+// they don't depend on `neighbors` being right.
+spec fn crowding(field: Field, spot: Spot) -> Int {
+  around = [(-1, -1), (0, -1), (1, -1), (-1, 0), (1, 0), (-1, 1), (0, 1), (1, 1)]
+  around.count(((dx, dy)) => field.at(Spot { x: spot.x + dx, y: spot.y + dy }) != :gap)
+}
+
+// Moves a tile one cell, and returns false if the rules don't let it.
+pub fn Field.hop(edit self, from: Spot, heading: Heading) -> Bool {
+  spec target = from.toward(heading)
+
+  // The tile has few enough neighbors where it was, and again where it lands.
+  claim if result {
+    crowding(old self, from) <= @limit and crowding(self, target) <= @limit
+  }
+
+  // It trades places with a gap, and nothing else moves.
+  claim if result { old @at(from) == :tile and old @at(target) == :gap }
+  claim if result { @at(from) == :gap and @at(target) == :tile }
+  claim every spot: Spot {
+    spot == from or spot == target or @at(spot) == (old self).at(spot)
+  }
+
+  claim @nose == old @nose
+
+  // No hop can jam the crowd for good, since the tile is free to hop straight back.
+  claim every back: Heading {
+    if result and target.toward(back) == from { @can_hop(target, back) }
+  }
+
+  // It's refused only if the rules say so, and then nothing changes.
+  claim result or identical(self, old self)
+  claim result
+    or old @at(from) != :tile
+    or old @at(target) != :gap
+    or crowding(old self, from) > @limit
+    or crowding(old self, target) - 1 > @limit
+
+  if not @can_hop(from, heading) { return false }
+  @cells.swap(from.index(), from.toward(heading).index())
+  true
+}
+
+// ## The ambulance
+
+pub fn Field.has_arrived(self) -> Bool { @nose == finish }
+
+// How many of the cells ahead of the ambulance are empty.
+pub fn Field.clear_ahead(self) -> Int {
+  var clear = 0
+  for y in lane_top..lane_bottom {
+    if @at(Spot { x: @nose, y }) == :gap { clear += 1 }
+  }
+
+  clear
+}
+
+// Moves the ambulance on by one cell if the way is clear, which leaves those gaps behind it.
+pub fn Field.advance(edit self) -> Bool {
+  spec is_clear = every y in lane_top..lane_bottom {
+    (old self).at(Spot { x: old @nose, y }) == :gap
+  }
+
+  claim result == (is_clear and old @nose < finish)
+  claim if result { @nose == old @nose + 1 } else { identical(self, old self) }
+
+  // Nobody is run over or pushed aside, and no wall is knocked down.
+  claim every spot: Spot { (@at(spot) == :tile) == ((old self).at(spot) == :tile) }
+  claim every spot: Spot { (@at(spot) == :wall) == ((old self).at(spot) == :wall) }
+
+  if @has_arrived() or @clear_ahead() < lane_bottom - lane_top { return false }
+  for y in lane_top..lane_bottom {
+    ahead = Spot { x: @nose, y }
+    @cells.swap(ahead.index(), ahead.index() - ambulance_length)
+  }
+
+  @nose += 1
+  true
+}

@@ -1,0 +1,31 @@
+// The squares that everything stands on. x runs the way that the ambulance drives, and y runs down.
+
+pub const width = 128
+pub const height = 72
+pub const cell_count = width * height
+
+// A spot may be off the grid, as an edge cell's neighbors are.
+pub data Spot { x: Int, y: Int }
+
+pub table Heading | dx: Int | dy: Int {
+  east            | 1       | 0
+  south           | 0       | 1
+  west            | -1      | 0
+  north           | 0       | -1
+}
+
+pub fn Spot.is_on_grid(self) -> Bool { 0 <= @x < width and 0 <= @y < height }
+
+pub fn Spot.shifted(self, dx: Int, dy: Int) -> Spot { Spot { x: @x + dx, y: @y + dy } }
+
+pub fn Spot.toward(self, heading: Heading) -> Spot { @shifted(heading.dx, heading.dy) }
+
+// Lists of cells go row by row, from the top.
+pub fn Spot.index(self) -> Int { @y * width + @x }
+
+pub fn Spot.at_index(index: Int) -> Spot { Spot { x: index % width, y: index / width } }
+
+// A rectangle of cells. `right` and `bottom` are just outside it.
+pub data Block { left: Int, top: Int, right: Int, bottom: Int }
+
+pub fn Block.has(self, spot: Spot) -> Bool { @left <= spot.x < @right and @top <= spot.y < @bottom }
