@@ -51,6 +51,15 @@ pub fn Field.at(self, spot: Spot) -> Cell {
 
 pub fn Field.count(self, kind: Cell) -> Int { @cells.count(cell => cell == kind) }
 
+pub fn Field.gaps(self) -> List<Spot> {
+  var gaps = List<Spot>()
+  for index, cell in @cells {
+    if cell == :gap { gaps.push(Spot.at_index(index)) }
+  }
+
+  gaps
+}
+
 // ## Hopping
 
 // Walls and the ambulance crowd a tile just as other tiles do.

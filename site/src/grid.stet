@@ -14,6 +14,13 @@ pub table Heading | dx: Int | dy: Int {
   north           | 0       | -1
 }
 
+pub table Heading.opposite(self) -> Heading {
+  :east  => :west
+  :south => :north
+  :west  => :east
+  :north => :south
+}
+
 pub fn Spot.is_on_grid(self) -> Bool { 0 <= @x < width and 0 <= @y < height }
 
 pub fn Spot.shifted(self, dx: Int, dy: Int) -> Spot { Spot { x: @x + dx, y: @y + dy } }

@@ -1,0 +1,70 @@
+// The crowd's restlessness. This only chooses which hops to try, and the field decides which
+// happen.
+import random { Rng }
+import shading { Vec2, exp, vec2 }
+import ./field { Field }
+import ./grid { Heading, Spot, cell_count }
+
+// How many times a second some neighbor tries to hop into a gap that's left in peace.
+const resting_rate: F32 = 14
+
+// When a tile that has never moved is said to have moved.
+const long_ago: F32 = -10_000
+
+// How a gap is being stirred. `vigor` is extra tries in each second. `pull` is the way that the gap
+// is urged to go, and at a length of 1 it never goes the other way.
+pub data Urge { vigor: F32 = 0, pull: Vec2 = Vec2.zero() }
+
+// What a tile carries with it. A hop takes no time, but the picture of the tile slides after it,
+// and `lag` is how far behind that was at `moved_at`. `grain`, from 0 to 1, tells tiles apart.
+pub data Mark { moved_at: F32 = long_ago, lag: Vec2 = Vec2.zero(), grain: F32 }
+
+pub fn Mark.lag_at(self, time: F32) -> Vec2 { @lag * exp((@moved_at - time) * 18) }
+
+// `marks` has an entry for each cell, which means something only where there's a tile.
+pub type Crowd {
+  pub readonly field: Field,
+  pub readonly marks: List<Mark>,
+  pub readonly time: F32 = 0,
+  rng: Rng,
+} where marks.size == cell_count
+
+pub fn Crowd.new(take field: Field, seed: Int) -> Crowd {
+  marks = List.filled_by(cell_count, index => Mark { grain: shading.random(index) })
+  Crowd { field, marks, rng: random.new(seed) }
+}
+
+pub fn Crowd.jostle(edit self, seconds: F32, urge_at: fn(Spot) -> Urge) {
+  @time += seconds
+  for gap in @field.gaps() {
+    urge = urge_at(gap)
+
+    // Adding a random fraction rounds the number of tries up or down fairly.
+    tries = ((resting_rate + urge.vigor) * seconds + F32(@rng.float())).to_int_clamped(0, 100)
+    var at = gap
+    for _ in 0..tries { at = @nudge(at, urge.pull) }
+  }
+}
+
+// Asks one neighbor to hop into the gap, and returns where the gap is afterward.
+fn Crowd.nudge(edit self, gap: Spot, pull: Vec2) -> Spot {
+  heading = choose_heading(F32(@rng.float()), pull)
+  from = gap.toward(heading)
+  if not @field.hop(from, heading.opposite()) { return gap }
+
+  mark = @marks[from.index()]
+  lag = mark.lag_at(@time) + vec2(F32(heading.dx), F32(heading.dy))
+  @marks[gap.index()] = Mark { moved_at: @time, lag, grain: mark.grain }
+  from
+}
+
+// Half of all rolls go east or west, and half south or north. The pull decides how each is split.
+fn choose_heading(roll: F32, pull: Vec2) -> Heading {
+  if roll < 0.5 {
+    if roll * 4 < 1 + pull.x { :east } else { :west }
+  } else {
+    if roll * 4 < 3 + pull.y { :south } else { :north }
+  }
+}
+
+pub fn Crowd.advance(edit self) -> Bool { @field.advance() }
