@@ -19,7 +19,7 @@ pub data Urge { vigor: F32 = 0, pull: Vec2 = Vec2.zero() }
 // and `lag` is how far behind that was at `moved_at`. `grain`, from 0 to 1, tells tiles apart.
 pub data Mark { moved_at: F32 = long_ago, lag: Vec2 = Vec2.zero(), grain: F32 }
 
-pub fn Mark.lag_at(self, time: F32) -> Vec2 { @lag * exp((@moved_at - time) * 18) }
+pub fn lag_after(lag: Vec2, seconds: F32) -> Vec2 { lag * exp(-min(seconds, 1) * 18) }
 
 // `marks` has an entry for each cell, which means something only where there's a tile.
 pub type Crowd {
@@ -53,7 +53,7 @@ fn Crowd.nudge(edit self, gap: Spot, pull: Vec2) -> Spot {
   if not @field.hop(from, heading.opposite()) { return gap }
 
   mark = @marks[from.index()]
-  lag = mark.lag_at(@time) + vec2(F32(heading.dx), F32(heading.dy))
+  lag = lag_after(mark.lag, @time - mark.moved_at) + vec2(F32(heading.dx), F32(heading.dy))
   @marks[gap.index()] = Mark { moved_at: @time, lag, grain: mark.grain }
   from
 }

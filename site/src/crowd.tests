@@ -29,7 +29,7 @@ test "a tile's mark goes with it, and its picture starts from where it stood" {
   while crowd.nudge(upper, vec2(1, 1)) == upper {}
 
   expect crowd.marks[upper.index()] == Mark { moved_at: 3, lag: vec2(1, 0), grain }
-  expect crowd.marks[upper.index()].lag_at(3.5).length() < 0.01
+  expect lag_after(vec2(1, 0), 0.5).length() < 0.01
 }
 
 test "with no pull, every heading is as likely as the others" (heading: Heading) {

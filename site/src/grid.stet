@@ -1,4 +1,5 @@
 // The squares that everything stands on. x runs the way that the ambulance drives, and y runs down.
+import shading { Vec2, vec2 }
 
 pub const width = 128
 pub const height = 72
@@ -26,6 +27,8 @@ pub fn Spot.is_on_grid(self) -> Bool { 0 <= @x < width and 0 <= @y < height }
 pub fn Spot.shifted(self, dx: Int, dy: Int) -> Spot { Spot { x: @x + dx, y: @y + dy } }
 
 pub fn Spot.toward(self, heading: Heading) -> Spot { @shifted(heading.dx, heading.dy) }
+
+pub fn Spot.center(self) -> Vec2 { vec2(F32(@x), F32(@y)) + 0.5 }
 
 // Lists of cells go row by row, from the top.
 pub fn Spot.index(self) -> Int { @y * width + @x }

@@ -1,0 +1,87 @@
+import shading { Vec2 }
+import test_tabs { BrowserTab, TestColor, css, open_blank_tab, open_tab, wait }
+import ./grid { Spot, cell_count }
+
+with test_tabs
+
+// Drawing in software is slow, so the tab has few frames, and draws only when a test will look.
+fn open_game(width: Int = 780, height: Int = 444) -> BrowserTab {
+  tab = open_blank_tab()
+  tab.add_gpu()
+  tab.resize(width, height)
+  tab.set_frame_rate(10)
+  tab.set_gpu_drawing(false)
+  tab.visit("/")
+  wait(100ms)
+  tab
+}
+
+fn draw_frame(tab: BrowserTab) {
+  tab.set_gpu_drawing(true)
+  wait(100ms)
+  tab.set_gpu_drawing(false)
+}
+
+// Where a point of the field is on a wide canvas, which shows it all and a cell more on each side.
+fn pixel_of(tab: BrowserTab, at: Vec2) -> (F64, F64) {
+  canvas = tab.bounding_box(css("canvas"))
+  scale = min(canvas.width / 130, canvas.height / 74)
+  (canvas.width / 2 + (F64(at.x) - 64) * scale, canvas.height / 2 + (F64(at.y) - 36) * scale)
+}
+
+fn color_of(tab: BrowserTab, at: Vec2) -> TestColor {
+  (x, y) = pixel_of(tab, at)
+  tab.color_at(css("canvas"), x, y)
+}
+
+// The page's first round, which is the same on every visit, a second after it begins.
+fn first_round() -> Round {
+  var round = Round(:market, 1)
+  for _ in 0..60 { round.step(F32(step_seconds)) }
+  round
+}
+
+// The spots whose tiles last moved from `least` to `most` seconds ago.
+fn tiles_aged(round: Round, least: F32, most: F32) -> List<Spot> {
+  List.filled_by(cell_count, index => Spot.at_index(index)).filter(spot => {
+    age = round.crowd.time - round.crowd.marks[spot.index()].moved_at
+    round.crowd.field.at(spot) == :tile and least <= age <= most
+  })
+}
+
+fn is_icy(color: TestColor) -> Bool { color.b > 70 and color.b > color.g > color.r }
+
+fn is_fiery(color: TestColor) -> Bool { color.r > 200 and color.r > color.b + 50 }
+
+fn is_dark(color: TestColor) -> Bool { max(color.r, max(color.g, color.b)) < 45 }
+
+test "frozen tiles are icy, lively ones are fiery, and gaps are dark" {
+  set_time_limit(2m)
+  (tab, round) = (open_game(), first_round())
+  draw_frame(tab)
+
+  // These spots are far enough from any recent hop to be out of its glow.
+  recent = tiles_aged(round, 0, 10)
+  quiet = tiles_aged(round, 100, 100_000).filter(spot => is_far_from(spot, recent))
+  lone_gaps = round.crowd.field.gaps().filter(spot => is_far_from(spot, recent))
+  for spot in quiet[..5] { expect is_icy(color_of(tab, spot.center())) }
+  for spot in lone_gaps[..5] { expect is_dark(color_of(tab, spot.center())) }
+  for spot in tiles_aged(round, 1.2, 1.5)[..5] { expect is_fiery(color_of(tab, spot.center())) }
+}
+
+fn is_far_from(spot: Spot, others: [Spot]) -> Bool {
+  others.all(other => (other.center() - spot.center()).length() > 5)
+}
+
+test "a browser with no GPU is told so" {
+  expect open_tab("/").is_visible("This page needs WebGPU.")
+}
+
+test "the picture comes back after the GPU is lost" {
+  set_time_limit(2m)
+  tab = open_game()
+  tab.lose_gpu(missing_for: 1s)
+  wait(3s)
+  draw_frame(tab)
+  expect not is_dark(color_of(tab, vec2(64.5, 0.5)))
+}
