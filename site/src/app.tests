@@ -73,6 +73,22 @@ fn is_far_from(spot: Spot, others: [Spot]) -> Bool {
   others.all(other => (other.center() - spot.center()).length() > 5)
 }
 
+fn is_white(color: TestColor) -> Bool { min(color.r, min(color.g, color.b)) > 215 }
+
+fn is_red(color: TestColor) -> Bool { color.r > 180 and max(color.g, color.b) < 90 }
+
+fn is_green(color: TestColor) -> Bool {
+  color.g > 170 and color.g > color.r + 30 and color.g > color.b
+}
+
+test "the ambulance stands at the start, and its bay and the hospital at the far end" {
+  set_time_limit(2m)
+  tab = open_game(1300, 800)
+  draw_frame(tab)
+  expect is_red(color_of(tab, vec2(7, 36))) and is_white(color_of(tab, vec2(5.2, 36)))
+  expect is_green(color_of(tab, vec2(109.5, 34))) and is_green(color_of(tab, vec2(123.5, 36)))
+}
+
 test "a browser with no GPU is told so" {
   expect open_tab("/").is_visible("This page needs WebGPU.")
 }

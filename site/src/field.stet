@@ -10,6 +10,7 @@ pub type Limit = Int where 0 <= it <= 7
 pub const ambulance_length = 9
 pub const lane_top = 34
 pub const lane_bottom = 38
+pub const lane_middle = F32(lane_top + lane_bottom) / 2
 pub const start = 13
 pub const finish = 114
 

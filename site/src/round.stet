@@ -1,11 +1,17 @@
 // One trip across one district.
 import ./crowd { Crowd, Urge }
 import ./district { District }
+import ./field
 
 // The crowd jostles for this long before a round begins, so that it already has its channels.
 const warm_up_seconds = 30
 
-pub type Round { pub readonly district: District, pub readonly crowd: Crowd }
+// The ambulance moves a whole cell at a time, and its picture glides after it, to `shown_nose`.
+pub type Round {
+  pub readonly district: District,
+  pub readonly crowd: Crowd,
+  pub readonly shown_nose: F32 = F32(field.start),
+}
 
 pub fn Round.new(district: District, seed: Int) -> Round {
   var crowd = Crowd(district.lay_out(seed), seed)
@@ -15,5 +21,8 @@ pub fn Round.new(district: District, seed: Int) -> Round {
 
 pub fn Round.step(edit self, seconds: F32) {
   @crowd.jostle(seconds, _ => Urge {})
-  _ = @crowd.advance()
+
+  // It waits for its picture, so that it doesn't dart across a hollow.
+  if F32(@crowd.field.nose) - @shown_nose < 0.3 { _ = @crowd.advance() }
+  @shown_nose += (F32(@crowd.field.nose) - @shown_nose) * min(seconds * 7, 1)
 }

@@ -1,33 +1,25 @@
 // Draws a round, from the ground up.
 import browser
 import gpu
-import graphics { Frame, RenderPass, Texture }
-import shading { Camera2d, Rgb, Rgba, Vec2, black, exp, rgb, transparent, vec2 }
+import graphics { Frame, RenderPass }
+import shading { Quad, black, exp, rgb, vec2 }
+import ../field { lane_middle }
 import ../grid
 import ../lens { Lens }
 import ../round { Round }
+import ./ambulance { Ambulance }
+import ./glow { Glow }
 import ./quads
+import ./scenery { Prop }
 import ./tiles { Tile }
 
 const ground = rgb(0.002, 0.003, 0.008)
-
-// The glow is drawn for the whole field and a border, at one pixel to a cell.
-const glow_width = grid.width + 16
-const glow_height = grid.height + 16
-
-const glow_camera = Camera2d {
-  top_left: vec2(-8, -8),
-  size: vec2(F32(glow_width), F32(glow_height)),
-}
+const road_paint = rgb(0.5, 1.2, 0.9)
 
 pub fn draw(canvas: HTMLCanvasElement, round: Round, lens: Lens) {
   var frame = Frame.new(canvas)
   crowd = gpu.Buffer.of(tiles.of(round.crowd))
-  glow = frame.render_to_texture(glow_width, glow_height, transparent, (edit pass) => {
-    pass.camera = glow_camera
-    quads.draw(edit pass, crowd, :sum, tile => tile.glow_quad(), (at, tile) => tile.glow_at(at))
-  })
-
+  light = Glow(edit frame, crowd)
   (width, height) = if lens.is_turned {
     (frame.height, frame.width)
   } else {
@@ -36,21 +28,26 @@ pub fn draw(canvas: HTMLCanvasElement, round: Round, lens: Lens) {
 
   picture = frame.render_to_texture(width, height, ground.opaque(), (edit pass) => {
     pass.camera = lens.camera
-    draw_tiles(edit pass, crowd, glow, round.crowd.time, lens)
+    vehicle = Ambulance(round.shown_nose, round.crowd.time)
+    draw_tiles(edit pass, crowd, light, vehicle, lens)
+    draw_scenery(edit pass, round, light, lens)
+    draw_ambulance(edit pass, round, vehicle, lens)
   })
 
   frame.render_to_screen(black, (edit pass) => pass.fill(pixel => {
-    haze = glow_at(glow, lens.point_under(pixel.uv)).rgb() * 0.05
-    lit = pixel.sample(picture, lens.unturn(pixel.uv)).rgb() + haze
-    lit.map(expose)
+    haze = light.color_at(lens.point_under(pixel.uv)) * 0.03
+    (pixel.sample(picture, lens.unturn(pixel.uv)).rgb() + haze).map(expose)
   }))
 }
+
+// Bright light fades toward white, as it does on film.
+fn expose(light: F32) -> F32 { 1 - exp(light * -1.25) }
 
 fn draw_tiles(
   edit pass: RenderPass,
   crowd: gpu.Buffer<Tile>,
-  glow: Texture,
-  time: F32,
+  light: Glow,
+  vehicle: Ambulance,
   lens: Lens,
 ) {
   quads.draw(
@@ -59,16 +56,40 @@ fn draw_tiles(
     :alpha,
     tile => tile.quad(),
     (at, tile) => {
-      nearby = glow_at(glow, tile.cell)
-      color = tile.color_at(at, nearby.a, time, lens)
-      (color.rgb() + nearby.rgb() * 0.3).with_alpha(color.a)
+      color = tile.color_at(at, light.thaw_at(tile.cell), vehicle.time, lens)
+      lit = color.rgb() + light.color_at(tile.cell) * 0.25 + vehicle.light_at(at) * 0.8
+      lit.with_alpha(color.a)
     },
   )
 }
 
-fn glow_at(glow: Texture, at: Vec2) -> Rgba {
-  glow.sample((at - glow_camera.top_left) / glow_camera.size)
+fn draw_scenery(edit pass: RenderPass, round: Round, light: Glow, lens: Lens) {
+  time = round.crowd.time
+  props = gpu.Buffer.of(round.district.fixtures().map(Prop.of))
+  quads.draw(
+    edit pass,
+    props,
+    :alpha,
+    prop => prop.quad(),
+    (at, prop) => {
+      color = prop.color_at(at, time, lens)
+      (color.rgb() + light.color_at(at) * 0.15).with_alpha(color.a)
+    },
+  )
 }
 
-// Bright light fades toward white, as it does on film.
-fn expose(light: F32) -> F32 { 1 - exp(light * -1.25) }
+fn draw_ambulance(edit pass: RenderPass, round: Round, vehicle: Ambulance, lens: Lens) {
+  vehicles = gpu.Buffer.of([vehicle])
+  lane = Quad.rectangle(vec2(F32(grid.width) / 2, lane_middle), vec2(F32(grid.width), 6), 0)
+  quads.draw(
+    edit pass,
+    vehicles,
+    :alpha,
+    _ => lane,
+    (at, it) => road_paint.with_alpha(it.route_at(at, lens)),
+  )
+  quads.draw(edit pass, vehicles, :alpha, it => it.quad(), (at, it) => it.color_at(at, lens))
+
+  markers = gpu.Buffer.of(ambulance.markers(round.crowd.field))
+  quads.draw(edit pass, markers, :alpha, it => it.quad(), (at, it) => it.color_at(at, lens))
+}

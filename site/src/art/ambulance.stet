@@ -1,0 +1,98 @@
+// The ambulance from above, the light that it throws, and the marks on the road ahead of it.
+import shading {
+  Quad, Rgb, Rgba, Vec2, direction, exp, fract, gray, rgb, saturate, sin, smoothstep, vec2,
+}
+import ../field { Field, ambulance_length, finish, lane_bottom, lane_middle, lane_top }
+import ../grid { Spot }
+import ../lens { Lens }
+import ./shapes { box, outline }
+
+const half_size = vec2(F32(ambulance_length), F32(lane_bottom - lane_top)) / 2
+const paint_red = rgb(1.1, 0.02, 0.02)
+const beacon_red = rgb(1, 0.04, 0.05)
+const beacon_blue = rgb(0.04, 0.25, 1)
+
+// How far forward of the center the beacons are.
+const beacon_x: F32 = 1.5
+
+pub data Ambulance { center: Vec2, time: F32 }
+
+pub fn Ambulance.new(nose: F32, time: F32) -> Ambulance {
+  Ambulance { center: vec2(nose - half_size.x, lane_middle), time }
+}
+
+pub fn Ambulance.quad(self) -> Quad { Quad.rectangle(@center, half_size * 2, 0) }
+
+pub fn Ambulance.color_at(self, point: Vec2, lens: Lens) -> Rgba {
+  // It's the same on both sides, apart from its beacons.
+  at = vec2(point.x - @center.x, (point.y - @center.y).abs())
+  cabin = box(at - vec2(-1.2, 0), vec2(3.2, 1.88), 0.35)
+  cab = box(at - vec2(2.6, 0), vec2(1.8, 1.68), 0.75)
+  beacon = box(at - vec2(beacon_x, 0.8), vec2(0.3, 0.7), 0.2)
+  color = cab_color(at, cab, lens)
+    .mix(cabin_color(at, cabin, lens), lens.cover(cabin))
+    .mix(@beacon_color(point.y < @center.y), lens.cover(beacon))
+  color.with_alpha(lens.cover(min(cabin, cab)))
+}
+
+fn cabin_color(at: Vec2, edge: F32, lens: Lens) -> Rgb {
+  stripe = box(at - vec2(-1.3, 1.5), vec2(2.7, 0.13), 0.05)
+  markings = min(stripe, shapes.cross(at - vec2(-1.5, 0), 1.1))
+  gray(2.2).mix(paint_red, lens.cover(markings)) * smoothstep(0.2, -0.3, edge)
+}
+
+fn cab_color(at: Vec2, edge: F32, lens: Lens) -> Rgb {
+  windshield = box(at - vec2(3.1 - at.y * at.y * 0.12, 0), vec2(0.42, 1.4), 0.2)
+  headlight = (at - vec2(4.2, 1.15)).length() - 0.3
+  (gray(1.5) * smoothstep(0.2, -0.4, edge))
+    .mix(rgb(0.01, 0.04, 0.09), lens.cover(windshield))
+    .mix(rgb(6, 5, 2), lens.cover(headlight))
+}
+
+fn Ambulance.beacon_color(self, is_left: Bool) -> Rgb {
+  swing = sin(@time * 5) * 2
+  if is_left { beacon_blue * (3 + swing) } else { beacon_red * (3 - swing) }
+}
+
+// A red beam and a blue one sweep round, and the headlights shine ahead.
+pub fn Ambulance.light_at(self, point: Vec2) -> Rgb {
+  away = point - @center - vec2(beacon_x, 0)
+  facing = away.normalize_or_zero().dot(direction(@time * 2.5))
+  beams = beacon_blue * saturate(facing).powi(6) + beacon_red * (saturate(-facing).powi(6) * 0.6)
+  ahead = point.x - @center.x - half_size.x
+  headlights =
+    smoothstep(-0.3, 0.5, ahead) * smoothstep(2.6 + max(ahead, 0) * 0.3, 0.5, away.y.abs())
+  beams * exp(away.length() * -0.2) + rgb(0.3, 0.3, 0.24) * (headlights * exp(ahead.abs() * -0.16))
+}
+
+// A dashed line from the ambulance to the bay where it will stop.
+pub fn Ambulance.route_at(self, point: Vec2, lens: Lens) -> F32 {
+  bay = box(point - vec2(F32(finish) - half_size.x, lane_middle), half_size, 0.2)
+  is_ahead = @center.x + half_size.x + 2 < point.x < F32(finish - ambulance_length)
+  is_dash = is_ahead and fract(point.x / 3) < 0.4
+  line = if is_dash { lens.cover(outline(point.y - lane_middle, 0.16)) * 0.4 } else { 0 }
+  max(line, lens.cover(outline(bay, 0.22)))
+}
+
+// One of the cells that have to be empty for the ambulance to advance.
+pub data Marker { center: Vec2, is_clear: Bool }
+
+pub fn markers(field: Field) -> List<Marker> {
+  if field.has_arrived() { return [] }
+  List.filled_by(lane_bottom - lane_top, row => {
+    spot = Spot { x: field.nose, y: lane_top + row }
+    Marker { center: spot.center(), is_clear: field.at(spot) == :gap }
+  })
+}
+
+pub fn Marker.quad(self) -> Quad { Quad.square(@center, 0.6) }
+
+// A clear cell has a green lamp in it, and a tile that's in the way has a white frame.
+pub fn Marker.color_at(self, point: Vec2, lens: Lens) -> Rgba {
+  at = point - @center
+  if @is_clear {
+    return rgb(0.05, 2.2, 0.5).with_alpha(lens.cover(at.length() - 0.32))
+  }
+
+  gray(1.5).with_alpha(lens.cover(outline(box(at, vec2(0.45, 0.45), 0.15), 0.1)))
+}
