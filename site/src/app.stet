@@ -2,14 +2,24 @@
 import browser
 import gpu
 import graphics
-import shading { vec2 }
+import shading { Vec2, vec2 }
 import ./art/scene
+import ./hand { Touch }
 import ./lens { Lens }
 import ./round { Round }
 
 const step_seconds = 1.0 / 60.0
 
 var has_gpu: Bool? = none
+var pointer: Pointer? = none
+
+// `uv` runs from (0, 0) to (1, 1) across the canvas.
+data Pointer { uv: Vec2, is_pressed: Bool }
+
+fn follow(event: PointerEvent, is_pressed: Bool) {
+  uv = vec2(F32(event.x / max(event.width, 1.0)), F32(event.y / max(event.height, 1.0)))
+  @pointer = Pointer { uv, is_pressed }
+}
 
 // A browser may take its GPU away, as after a long sleep, and then have none for a while.
 task find_gpu {
@@ -37,12 +47,14 @@ fn play(canvas: HTMLCanvasElement) {
     if @has_gpu != true { continue }
 
     graphics.resize_to_display(canvas)
+    lens = Lens(vec2(F32(canvas.width), F32(canvas.height)))
+    touch = @pointer.map(it => Touch { at: lens.point_under(it.uv), is_pressed: it.is_pressed })
     while unspent >= step_seconds {
-      round.step(F32(step_seconds))
+      round.step(touch, F32(step_seconds))
       unspent -= step_seconds
     }
 
-    scene.draw(canvas, round, Lens(vec2(F32(canvas.width), F32(canvas.height))))
+    scene.draw(canvas, round, lens)
   }
 }
 
@@ -52,6 +64,11 @@ view Page() {
       role="img"
       aria-label="A crowd of tiles, which glow where they have just moved."
       on.mount={await play(element)}
+      on.pointerdown={follow(event, true)}
+      on.pointermove={follow(event, @pointer?.is_pressed == true)}
+      on.pointerup={follow(event, false)}
+      on.pointerleave={@pointer = none}
+      on.pointercancel={@pointer = none}
     ></canvas>
     if @has_gpu == false { <p>"This page needs WebGPU."</p> }
   </main>

@@ -34,12 +34,13 @@ fn color_of(tab: BrowserTab, at: Vec2) -> TestColor {
   tab.color_at(css("canvas"), x, y)
 }
 
-// The page's first round, which is the same on every visit, a second after it begins.
-fn first_round() -> Round {
-  var round = Round(:market, 1)
-  for _ in 0..60 { round.step(F32(step_seconds)) }
-  round
+fn point_to(tab: BrowserTab, at: Vec2) {
+  (x, y) = pixel_of(tab, at)
+  tab.point_at(css("canvas"), x, y)
 }
+
+// The page's first round as it begins, which is the same on every visit.
+fn first_round() -> Round { Round(:market, 1) }
 
 // The spots whose tiles last moved from `least` to `most` seconds ago.
 fn tiles_aged(round: Round, least: F32, most: F32) -> List<Spot> {
@@ -66,7 +67,9 @@ test "frozen tiles are icy, lively ones are fiery, and gaps are dark" {
   lone_gaps = round.crowd.field.gaps().filter(spot => is_far_from(spot, recent))
   for spot in quiet[..5] { expect is_icy(color_of(tab, spot.center())) }
   for spot in lone_gaps[..5] { expect is_dark(color_of(tab, spot.center())) }
-  for spot in tiles_aged(round, 1.2, 1.5)[..5] { expect is_fiery(color_of(tab, spot.center())) }
+
+  // One or two of these may have hopped away since.
+  expect tiles_aged(round, 1, 1.5)[..10].count(spot => is_fiery(color_of(tab, spot.center()))) >= 8
 }
 
 fn is_far_from(spot: Spot, others: [Spot]) -> Bool {
@@ -87,6 +90,23 @@ test "the ambulance stands at the start, and its bay and the hospital at the far
   draw_frame(tab)
   expect is_red(color_of(tab, vec2(7, 36))) and is_white(color_of(tab, vec2(5.2, 36)))
   expect is_green(color_of(tab, vec2(109.5, 34))) and is_green(color_of(tab, vec2(123.5, 36)))
+}
+
+// Pressing in one place finds too few gaps for a hollow, so this gathers them along the way.
+test "a drag leaves a glowing trail, and a hollow under the pointer, inside a ring" {
+  set_time_limit(2m)
+  (tab, center) = (open_game(1300, 800), vec2(35.5, 41.5))
+  point_to(tab, vec2(100, 41.5))
+  tab.pointer_down()
+  wait(100ms)
+  point_to(tab, center)
+  wait(6s)
+  draw_frame(tab)
+
+  middle = [vec2(0, 0), vec2(1, 0), vec2(-1, 0), vec2(0, 1), vec2(0, -1)]
+  expect middle.count(offset => color_of(tab, center + offset).r < 110) >= 3
+  expect [vec2(8, 0), vec2(0, -8)].all(offset => color_of(tab, center + offset).g > 190)
+  expect [46.5, 48.5, 50.5].count(x => is_fiery(color_of(tab, vec2(F32(x), 41.5)))) >= 2
 }
 
 test "a browser with no GPU is told so" {

@@ -6,7 +6,7 @@ import ./grid { Block, Spot, cell_count }
 // Under a limit of 6, two gaps together can travel. Under 5 it takes a cluster, so those districts
 // need more gaps, and most of them lie frozen.
 pub table District | title: Str     | limit: Limit | gaps_in_a_thousand: Int {
-  market           | "Night Market" | 6            | 42
+  market           | "Night Market" | 6            | 36
 }
 
 pub type Kind = hospital

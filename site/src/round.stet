@@ -2,6 +2,7 @@
 import ./crowd { Crowd, Urge }
 import ./district { District }
 import ./field
+import ./hand { Hand, Touch }
 
 // The crowd jostles for this long before a round begins, so that it already has its channels.
 const warm_up_seconds = 30
@@ -10,6 +11,7 @@ const warm_up_seconds = 30
 pub type Round {
   pub readonly district: District,
   pub readonly crowd: Crowd,
+  pub readonly hand: Hand = Hand {},
   pub readonly shown_nose: F32 = F32(field.start),
 }
 
@@ -19,8 +21,9 @@ pub fn Round.new(district: District, seed: Int) -> Round {
   Round { district, crowd }
 }
 
-pub fn Round.step(edit self, seconds: F32) {
-  @crowd.jostle(seconds, _ => Urge {})
+pub fn Round.step(edit self, touch: Touch?, seconds: F32) {
+  @hand.follow(touch, seconds)
+  @crowd.jostle(seconds, gap => @hand.urge_at(gap.center()))
 
   // It waits for its picture, so that it doesn't dart across a hollow.
   if F32(@crowd.field.nose) - @shown_nose < 0.3 { _ = @crowd.advance() }

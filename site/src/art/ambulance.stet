@@ -62,7 +62,7 @@ pub fn Ambulance.light_at(self, point: Vec2) -> Rgb {
   ahead = point.x - @center.x - half_size.x
   headlights =
     smoothstep(-0.3, 0.5, ahead) * smoothstep(2.6 + max(ahead, 0) * 0.3, 0.5, away.y.abs())
-  beams * exp(away.length() * -0.2) + rgb(0.3, 0.3, 0.24) * (headlights * exp(ahead.abs() * -0.16))
+  beams * exp(away.length() * -0.2) + rgb(0.3, 0.36, 0.3) * (headlights * exp(ahead.abs() * -0.16))
 }
 
 // A dashed line from the ambulance to the bay where it will stop.

@@ -5,11 +5,13 @@ import graphics { Frame, RenderPass }
 import shading { Quad, black, exp, rgb, vec2 }
 import ../field { lane_middle }
 import ../grid
+import ../hand { Hand }
 import ../lens { Lens }
 import ../round { Round }
 import ./ambulance { Ambulance }
 import ./glow { Glow }
 import ./quads
+import ./rings
 import ./scenery { Prop }
 import ./tiles { Tile }
 
@@ -29,9 +31,10 @@ pub fn draw(canvas: HTMLCanvasElement, round: Round, lens: Lens) {
   picture = frame.render_to_texture(width, height, ground.opaque(), (edit pass) => {
     pass.camera = lens.camera
     vehicle = Ambulance(round.shown_nose, round.crowd.time)
-    draw_tiles(edit pass, crowd, light, vehicle, lens)
+    draw_tiles(edit pass, crowd, round.hand, light, vehicle, lens)
     draw_scenery(edit pass, round, light, lens)
     draw_ambulance(edit pass, round, vehicle, lens)
+    draw_rings(edit pass, round, lens)
   })
 
   frame.render_to_screen(black, (edit pass) => pass.fill(pixel => {
@@ -46,6 +49,7 @@ fn expose(light: F32) -> F32 { 1 - exp(light * -1.25) }
 fn draw_tiles(
   edit pass: RenderPass,
   crowd: gpu.Buffer<Tile>,
+  hand: Hand,
   light: Glow,
   vehicle: Ambulance,
   lens: Lens,
@@ -54,10 +58,13 @@ fn draw_tiles(
     edit pass,
     crowd,
     :alpha,
-    tile => tile.quad(),
-    (at, tile) => {
+    still => still.shivering(hand.urge_at(still.cell), vehicle.time).quad(),
+    (at, still) => {
+      tile = still.shivering(hand.urge_at(still.cell), vehicle.time)
       color = tile.color_at(at, light.thaw_at(tile.cell), vehicle.time, lens)
-      lit = color.rgb() + light.color_at(tile.cell) * 0.25 + vehicle.light_at(at) * 0.8
+      lit = color.rgb()
+        + light.color_at(tile.cell) * 0.25
+        + vehicle.light_at(at) * (color.rgb() * 1.5 + 0.35)
       lit.with_alpha(color.a)
     },
   )
@@ -92,4 +99,15 @@ fn draw_ambulance(edit pass: RenderPass, round: Round, vehicle: Ambulance, lens:
 
   markers = gpu.Buffer.of(ambulance.markers(round.crowd.field))
   quads.draw(edit pass, markers, :alpha, it => it.quad(), (at, it) => it.color_at(at, lens))
+}
+
+fn draw_rings(edit pass: RenderPass, round: Round, lens: Lens) {
+  (hands, time) = (gpu.Buffer.of([round.hand]), round.crowd.time)
+  quads.draw(
+    edit pass,
+    hands,
+    :add,
+    rings.hand_quad,
+    (at, it) => rings.hand_color(it, at, time, lens),
+  )
 }

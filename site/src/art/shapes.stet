@@ -13,3 +13,8 @@ pub fn cross(at: Vec2, reach: F32) -> F32 {
 
 // A line of this width along the edge of another shape.
 pub fn outline(distance: F32, width: F32) -> F32 { abs(distance) - width / 2 }
+
+pub fn segment(at: Vec2, from: Vec2, to: Vec2) -> F32 {
+  along = shading.saturate((at - from).dot(to - from) / max((to - from).length_squared(), 0.0001))
+  (at - from.mix(to, along)).length()
+}

@@ -1,7 +1,9 @@
 // The tiles. A lively one is a round, glowing bead. As it cools it squares off, until it has all
 // but fused with its neighbors into ice.
-import shading { Quad, Rgb, Rgba, Vec2, mix, noise, rgb, saturate, sin, smoothstep, vec2 }
-import ../crowd { Crowd, lag_after }
+import shading {
+  Quad, Rgb, Rgba, Vec2, direction, mix, noise, rgb, saturate, sin, smoothstep, vec2,
+}
+import ../crowd { Crowd, Urge, lag_after }
 import ../grid { Spot }
 import ../lens { Lens }
 import ./heat
@@ -25,6 +27,13 @@ pub fn of(crowd: Crowd) -> List<Tile> {
 }
 
 fn Tile.center(self) -> Vec2 { @cell + lag_after(@lag, @age) }
+
+// The same tile, shivering as hard as it's urged. That shows where the crowd is being stirred,
+// even if nothing there has room to hop.
+pub fn Tile.shivering(self, urge: Urge, time: F32) -> Tile {
+  amount = min(urge.vigor / 1500, 0.09)
+  Tile { ..self, cell: @cell + direction(time * (20 + @grain * 14) + @grain * 700) * amount }
+}
 
 pub fn Tile.quad(self) -> Quad { Quad.square(@center(), 0.5) }
 

@@ -1,0 +1,68 @@
+import shading { Vec2, vec2 }
+
+const tick: F32 = 1.0 / 60
+
+fn Round.hold(edit self, touch: Touch?, seconds: Int) {
+  for _ in 0..seconds * 60 { @step(touch, tick) }
+}
+
+fn Round.gaps_near(self, at: Vec2, radius: F32) -> Int {
+  @crowd.field.gaps().count(gap => (gap.center() - at).length() < radius)
+}
+
+fn Round.drag(edit self, from: Vec2, to: Vec2, seconds: Int) {
+  for k in 0..seconds * 60 {
+    @step(Touch { at: from.mix(to, F32(k) / F32(seconds * 60)), is_pressed: true }, tick)
+  }
+}
+
+// A lone gap can't move however hard it's pulled, so a drag has to begin at a pocket.
+fn Round.pocket_nearest(self, at: Vec2) -> Vec2 {
+  crowded = @crowd.field.gaps().filter(gap => @crowd.field.neighbors(gap) < 8)
+  (crowded.min_by(gap => (gap.center() - at).length()) else panic("there's no pocket")).center()
+}
+
+test "a dragged hand gathers the gaps on its way, and carries them along" {
+  var round = Round(:market, each(1..4))
+  round.drag(round.pocket_nearest(vec2(30, 15)), vec2(100, 15), 8)
+  expect round.gaps_near(vec2(100, 15), 6) >= 20
+}
+
+test "an open hand livens the crowd under it, without drawing gaps in" {
+  var round = Round(:market, 1)
+  round.drag(round.pocket_nearest(vec2(30, 15)), vec2(70, 15), 5)
+  gathered = round.gaps_near(vec2(70, 15), 4)
+  round.hold(Touch { at: vec2(70, 15), is_pressed: false }, 3)
+  expect round.gaps_near(vec2(70, 15), 4) < gathered / 2
+  expect round.hand.urge_at(vec2(72, 15)).vigor > 50
+}
+
+test "the hand does nothing beyond its reach, or once it has gone" {
+  var round = Round(:market, 1)
+  round.hold(Touch { at: vec2(70, 15), is_pressed: true }, 1)
+  expect round.hand.urge_at(vec2(78.1, 15)) == Urge {}
+  round.hold(none, 1)
+  expect round.hand.urge_at(vec2(72, 15)).vigor < 0.01
+}
+
+test "gaps that are brought to its nose move the ambulance" {
+  var round = Round(:market, 1)
+  round.drag(vec2(70, 36), vec2(14, 36), 7)
+  round.hold(Touch { at: vec2(15, 36), is_pressed: true }, 2)
+  expect round.crowd.field.nose >= field.start + 2
+}
+
+test "left alone, the ambulance is stuck" {
+  var round = Round(:market, 1)
+  round.hold(none, 20)
+  expect round.crowd.field.nose == field.start
+}
+
+test "a closed hand trails after a pointer that darts away, and an open one keeps up" {
+  var round = Round(:market, 1)
+  round.step(Touch { at: vec2(20, 15), is_pressed: true }, tick)
+  round.hold(Touch { at: vec2(100, 15), is_pressed: true }, 1)
+  expect (round.hand.at.x - 32).abs() < 0.01
+  round.step(Touch { at: vec2(100, 15), is_pressed: false }, tick)
+  expect round.hand.at == vec2(100, 15)
+}
