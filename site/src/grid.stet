@@ -30,6 +30,13 @@ pub fn Spot.toward(self, heading: Heading) -> Spot { @shifted(heading.dx, headin
 
 pub fn Spot.center(self) -> Vec2 { vec2(F32(@x), F32(@y)) + 0.5 }
 
+pub fn Spot.under(point: Vec2) -> Spot {
+  Spot {
+    x: point.x.floor().to_int_clamped(-1, width),
+    y: point.y.floor().to_int_clamped(-1, height),
+  }
+}
+
 // Lists of cells go row by row, from the top.
 pub fn Spot.index(self) -> Int { @y * width + @x }
 
