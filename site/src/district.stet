@@ -5,11 +5,17 @@ import ./grid { Block, Spot, cell_count }
 
 // Under a limit of 6, two gaps together can travel. Under 5 it takes a cluster, so those districts
 // need more gaps, and most of them lie frozen.
-pub table District | title: Str     | limit: Limit | gaps_in_a_thousand: Int {
-  market           | "Night Market" | 6            | 36
+pub table District | title: Str      | limit: Limit | gaps_in_a_thousand: Int {
+  market           | "Night Market"  | 6            | 38
+  park             | "Festival Park" | 5            | 110
+  bridges          | "Three Bridges" | 6            | 33
+  colonnade        | "The Colonnade" | 5            | 98
+  glass            | "Cooling Glass" | 6            | 23
 }
 
-pub type Kind = hospital
+pub fn District.next(self) -> District { District.all[(Int(self) + 1) % District.all.size] }
+
+pub type Kind = hospital | stall | tree | water | column
 
 // Something solid, which the field treats as wall.
 pub data Fixture { kind: Kind, block: Block }
@@ -21,7 +27,48 @@ fn fixture(kind: Kind, left: Int, top: Int, width: Int, height: Int) -> Fixture 
 // It stands back from the finish, so that the last tiles in the way have room to step aside.
 const hospital = fixture(:hospital, finish + 5, lane_top - 8, 9, 20)
 
-pub fn District.fixtures(self) -> List<Fixture> { [hospital] }
+pub fn District.fixtures(self) -> List<Fixture> {
+  var fixtures = match self {
+    :market => stalls()
+    :park => trees()
+    :bridges => river()
+    :colonnade => columns()
+    :glass => []
+  }
+
+  fixtures.push(hospital)
+  fixtures
+}
+
+fn stalls() -> List<Fixture> {
+  List.filled_by(6, k => fixture(:stall, 21 + k * 16, if k % 2 == 0 { 17 } else { 51 }, 8, 4))
+}
+
+fn trees() -> List<Fixture> {
+  [
+    fixture(:tree, 15, 11, 7, 7),
+    fixture(:tree, 29, 50, 8, 8),
+    fixture(:tree, 45, 20, 6, 6),
+    fixture(:water, 58, 47, 18, 11),
+    fixture(:tree, 72, 9, 8, 8),
+    fixture(:tree, 92, 22, 6, 6),
+    fixture(:tree, 98, 55, 7, 7),
+  ]
+}
+
+// The bridges are the stretches between these.
+fn river() -> List<Fixture> {
+  [
+    fixture(:water, 54, 0, 20, 7),
+    fixture(:water, 54, 13, 20, 15),
+    fixture(:water, 54, 44, 20, 15),
+    fixture(:water, 54, 65, 20, 7),
+  ]
+}
+
+fn columns() -> List<Fixture> {
+  List.filled_by(14, k => fixture(:column, 20 + k / 2 * 14, if k % 2 == 0 { 22 } else { 46 }, 4, 4))
+}
 
 // Scatters the district's gaps at random.
 pub fn District.lay_out(self, seed: Int) -> Field {

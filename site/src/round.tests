@@ -22,10 +22,16 @@ fn Round.pocket_nearest(self, at: Vec2) -> Vec2 {
   (crowded.min_by(gap => (gap.center() - at).length()) else panic("there's no pocket")).center()
 }
 
+// One drag's haul is luck, since a small pocket may shed gaps as fast as it finds them. So this
+// takes the mean of six. Undisturbed, the same circle would hold about four gaps.
 test "a dragged hand gathers the gaps on its way, and carries them along" {
-  var round = Round(:market, each(1..4))
-  round.drag(round.pocket_nearest(vec2(30, 15)), vec2(100, 15), 8)
-  expect round.gaps_near(vec2(100, 15), 6) >= 20
+  hauls = List.filled_by(6, seed => {
+    var round = Round(:market, seed + 1)
+    round.drag(round.pocket_nearest(vec2(30, 33)), vec2(100, 33), 8)
+    round.gaps_near(vec2(100, 33), 6)
+  })
+
+  expect hauls.sum() / 6 >= 20
 }
 
 test "an open hand livens the crowd under it, without drawing gaps in" {

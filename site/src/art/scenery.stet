@@ -1,8 +1,12 @@
 // The things that never move. Each fills its block, so that what looks solid is solid.
-import shading { Quad, Rgb, Rgba, Vec2, fract, gray, noise, rgb, sin, smoothstep, vec2 }
+import shading {
+  Quad, Rgb, Rgba, Vec2, abs, fract, gray, noise, rgb, saturate, sin, smoothstep, vec2,
+}
 import ../district { Fixture, Kind }
 import ../lens { Lens }
 import ./shapes { box, outline }
+
+const stone = rgb(0.3, 0.34, 0.38)
 
 pub data Prop { kind: Kind, center: Vec2, half_size: Vec2 }
 
@@ -19,6 +23,10 @@ pub fn Prop.color_at(self, point: Vec2, time: F32, lens: Lens) -> Rgba {
   edge = box(at, @half_size - 0.08, 0.3)
   color = match @kind {
     :hospital => hospital(at, edge, time, lens)
+    :stall => awning(at, @half_size, lens)
+    :tree => tree(at, @half_size.x, @center, edge, lens)
+    :water => water(point, edge, time, lens)
+    :column => column(at, edge, lens)
   }
 
   color.with_alpha(lens.cover(edge))
@@ -31,9 +39,48 @@ fn hospital(at: Vec2, edge: F32, time: F32, lens: Lens) -> Rgb {
   panes =
     box(vec2(fract(at.x / 1.8 + 0.5), fract((at.y.abs() - 5) / 1.6)) - 0.5, vec2(0.42, 0.42), 0)
   green = rgb(0.1, 2, 0.7) * (1 + sin(time * 2) * 0.25)
-  roof = rgb(0.035, 0.05, 0.06) + green * (smoothstep(3.5, -1, cross).powi(3) * 0.12)
+  roof = rgb(0.012, 0.025, 0.035) + green * (smoothstep(3.5, -1, cross).powi(3) * 0.12)
   roof
-    .mix(rgb(0.3, 0.55, 0.5), lens.cover(max(glass, panes)))
-    .mix(rgb(0.35, 0.42, 0.45), lens.cover(-edge - 0.4))
+    .mix(rgb(0.08, 0.4, 0.32), lens.cover(max(glass, panes)))
+    .mix(stone, lens.cover(-edge - 0.4))
     .mix(green, lens.cover(cross))
+}
+
+// Striped canvas, which slopes down on both sides of a ridge.
+fn awning(at: Vec2, half_size: Vec2, lens: Lens) -> Rgb {
+  stripe = lens.cover((abs(fract(at.x / 1.6) - 0.5) - 0.25) * 1.6)
+  slope = (if at.y < 0 { 1 } else { 0.55 }) * (1 - abs(at.y) / half_size.y * 0.45)
+  rgb(0.5, 0.5, 0.42).mix(rgb(0.01, 0.17, 0.12), stripe) * slope
+}
+
+// A crown of leaves in a square stone planter. Its place gives each tree its own shape.
+fn tree(at: Vec2, radius: F32, place: Vec2, edge: F32, lens: Lens) -> Rgb {
+  leaves = foliage(at + place)
+  crown = at.length() - radius * (0.72 + leaves * 0.3)
+  moonlit =
+    saturate(0.4 + (leaves - foliage(at + place - 0.25)) * 2.2 - (at.x + at.y) / radius * 0.3)
+  planter = rgb(0.008, 0.014, 0.014).mix(stone * 0.4, lens.cover(-edge - 0.3))
+  planter.mix(
+    rgb(0.003, 0.025, 0.016).mix(rgb(0.07, 0.3, 0.09), moonlit * moonlit),
+    lens.cover(crown),
+  )
+}
+
+fn foliage(at: Vec2) -> F32 { noise(at * 0.8) * 0.65 + noise(at * 2.1) * 0.35 }
+
+// Dark water inside a stone wall, with moonlight on its ripples.
+fn water(point: Vec2, edge: F32, time: F32, lens: Lens) -> Rgb {
+  swell = noise(point * vec2(0.25, 0.7) - vec2(0, time * 0.5))
+  chop = noise(point * vec2(0.6, 1.9) + vec2(time * 0.2, -time))
+  shine = smoothstep(0.4, 0.8, swell * chop) * 0.9 + swell * 0.04
+  surface = rgb(0.001, 0.006, 0.018) + rgb(0.08, 0.25, 0.4) * (shine * smoothstep(0, -2.5, edge))
+  surface.mix(stone * 0.6, lens.cover(-edge - 0.4))
+}
+
+// A fluted column on a square plinth.
+fn column(at: Vec2, edge: F32, lens: Lens) -> Rgb {
+  shaft = at.length() - 1.45 - sin(at.y.atan2(at.x) * 12) * 0.07
+  shadow = smoothstep(0.9, 1.9, (at - 0.3).length())
+  plinth = stone * (0.12 + shadow * 0.3 + lens.cover(-edge - 0.2) * 0.3)
+  plinth.mix(stone * (1.5 - (at.x + at.y) * 0.4), lens.cover(shaft))
 }
