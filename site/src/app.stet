@@ -4,9 +4,9 @@ import gpu
 import graphics
 import shading { Vec2, vec2 }
 import ./art/scene
+import ./game { Game }
 import ./hand { Touch }
 import ./lens { Lens }
-import ./round { Round }
 
 const step_seconds = 1.0 / 60.0
 
@@ -36,7 +36,7 @@ task find_gpu {
 
 // Nothing is kept on the GPU between frames, so a round only pauses while the GPU is away.
 fn play(canvas: HTMLCanvasElement) {
-  var round = Round(:market, 1)
+  var game = Game()
   var last_frame = await Window.next_frame(), unspent = step_seconds / 4.0
   loop {
     now = await Window.next_frame()
@@ -50,11 +50,11 @@ fn play(canvas: HTMLCanvasElement) {
     lens = Lens(vec2(F32(canvas.width), F32(canvas.height)))
     touch = @pointer.map(it => Touch { at: lens.point_under(it.uv), is_pressed: it.is_pressed })
     while unspent >= step_seconds {
-      round.step(touch, F32(step_seconds))
+      game.step(touch, F32(step_seconds))
       unspent -= step_seconds
     }
 
-    scene.draw(canvas, round, lens)
+    scene.draw(canvas, game.round, lens)
   }
 }
 

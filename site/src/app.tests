@@ -1,6 +1,7 @@
 import shading { Vec2 }
 import test_tabs { BrowserTab, TestColor, css, open_blank_tab, open_tab, wait }
 import ./grid { Spot, cell_count }
+import ./round { Round }
 
 with test_tabs
 

@@ -8,10 +8,12 @@ import ./hand { Hand, Touch }
 const warm_up_seconds = 30
 
 // The ambulance moves a whole cell at a time, and its picture glides after it, to `shown_nose`.
+// `clock` is the seconds from the first press until the ambulance arrives.
 pub type Round {
   pub readonly district: District,
   pub readonly crowd: Crowd,
   pub readonly hand: Hand = Hand {},
+  pub readonly clock: F32 = 0,
   pub readonly shown_nose: F32 = F32(field.start),
 }
 
@@ -21,8 +23,11 @@ pub fn Round.new(district: District, seed: Int) -> Round {
   Round { district, crowd }
 }
 
+pub fn Round.has_arrived(self) -> Bool { @crowd.field.has_arrived() }
+
 pub fn Round.step(edit self, touch: Touch?, seconds: F32) {
   @hand.follow(touch, seconds)
+  if (@clock > 0 or @hand.is_closed) and not @has_arrived() { @clock += seconds }
   @crowd.jostle(seconds, gap => @hand.urge_at(gap.center()))
 
   // It waits for its picture, so that it doesn't dart across a hollow.

@@ -72,3 +72,12 @@ test "a closed hand trails after a pointer that darts away, and an open one keep
   round.step(Touch { at: vec2(100, 15), is_pressed: false }, tick)
   expect round.hand.at == vec2(100, 15)
 }
+
+test "the clock starts at the first press, and then runs whatever the hand does" {
+  var round = Round(:market, 1)
+  round.hold(Touch { at: vec2(70, 15), is_pressed: false }, 1)
+  expect round.clock == 0
+  round.hold(Touch { at: vec2(70, 15), is_pressed: true }, 1)
+  round.hold(none, 2)
+  expect (round.clock - 3).abs() < 0.01
+}

@@ -1,0 +1,66 @@
+// One round after another, and whose hand is on the crowd.
+import ./autopilot { Autopilot }
+import ./district { District }
+import ./hand { Touch }
+import ./round { Round }
+
+// The autopilot starts by itself if nobody has done anything by this time, and it moves on to the
+// next district this long after it arrives.
+const seconds_before_autopilot: F32 = 10
+const seconds_at_hospital: F32 = 6
+
+pub type Order = begin(District) | toggle_autopilot
+
+// `unattended` is the seconds since the page opened, until somebody does something. `parked` is the
+// seconds since the ambulance arrived.
+pub type Game {
+  pub readonly round: Round,
+  rounds_begun: Int = 1,
+  autopilot: Autopilot? = none,
+  unattended: F32? = 0,
+  parked: F32 = 0,
+}
+
+pub fn Game.new() -> Game { Game { round: Round(:market, 1) } }
+
+pub fn Game.is_on_autopilot(self) -> Bool { @autopilot is not none }
+
+pub fn Game.obey(edit self, order: Order) {
+  @unattended = none
+  match order {
+    :begin(district) => @begin(district)
+    :toggle_autopilot => if @is_on_autopilot() { @autopilot = none } else { @engage_autopilot() }
+  }
+}
+
+fn Game.begin(edit self, district: District) {
+  @rounds_begun += 1
+  @round = Round(district, @rounds_begun)
+  @parked = 0
+  if @is_on_autopilot() { @engage_autopilot() }
+}
+
+fn Game.engage_autopilot(edit self) {
+  (@autopilot, @unattended) = (Autopilot(@round.crowd.field), none)
+}
+
+// A press takes over from the autopilot.
+pub fn Game.step(edit self, touch: Touch?, seconds: F32) {
+  if touch?.is_pressed == true { (@autopilot, @unattended) = (none, none) }
+  if edit @unattended is some(waited) { waited += seconds }
+  if (@unattended else 0) > seconds_before_autopilot { @engage_autopilot() }
+
+  guiding = @guiding_touch(touch, seconds)
+  @round.step(guiding, seconds)
+
+  if @round.has_arrived() { @parked += seconds }
+  if @is_on_autopilot() and @parked > seconds_at_hospital { @begin(@round.district.next()) }
+}
+
+fn Game.guiding_touch(edit self, persons: Touch?, seconds: F32) -> Touch? {
+  if edit @autopilot is some(pilot) {
+    if @round.has_arrived() { none } else { pilot.steer(@round.crowd.field, seconds) }
+  } else {
+    persons
+  }
+}

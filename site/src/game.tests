@@ -1,0 +1,52 @@
+import shading { vec2 }
+
+const tick: F32 = 1.0 / 60
+const hover = Touch { at: vec2(60, 10), is_pressed: false }
+const press = Touch { at: vec2(60, 10), is_pressed: true }
+
+fn Game.hold(edit self, touch: Touch?, seconds: Int) {
+  for _ in 0..seconds * 60 { @step(touch, tick) }
+}
+
+fn Game.play_to_hospital(edit self) {
+  @obey(:toggle_autopilot)
+  while not @round.has_arrived() { @step(none, tick) }
+}
+
+test "the autopilot starts after ten seconds, and a press takes over for good" {
+  var game = Game()
+  game.hold(hover, 9)
+  expect not game.is_on_autopilot()
+  game.hold(hover, 2)
+  expect game.is_on_autopilot()
+  game.step(press, tick)
+  game.hold(none, 12)
+  expect not game.is_on_autopilot()
+}
+
+test "the autopilot goes on to the next district" {
+  set_time_limit(2m)
+  var game = Game()
+  game.play_to_hospital()
+  game.hold(none, 5)
+  expect game.round.district == :market
+  game.hold(none, 2)
+  expect game.round.district == :park and game.is_on_autopilot() and not game.round.has_arrived()
+}
+
+test "a person may stay at the hospital, and the clock has stopped" {
+  set_time_limit(2m)
+  var game = Game()
+  game.play_to_hospital()
+  clock = game.round.clock
+  game.hold(press, 8)
+  expect game.round.has_arrived() and game.round.clock == clock
+}
+
+test "starting over brings a different crowd, and resets the clock" {
+  var game = Game()
+  game.hold(press, 1)
+  game.obey(:begin(:market))
+  expect game.round.clock == 0
+  expect game.round.crowd.field.gaps() != Game().round.crowd.field.gaps()
+}
