@@ -46,8 +46,11 @@ pub fn approach(from: Vec2, to: Vec2, most: F32) -> Vec2 {
 pub fn Hand.urge_at(self, point: Vec2) -> Urge {
   inward = @at - point
   nearness = smoothstep(reach, reach * 0.7, inward.length()) * @presence
+
+  // The gaps at the back are hurried most, since one that's left alone will freeze.
+  hauling_vigor = mix(120, 600, smoothstep(0, 5, inward.length()))
   Urge {
-    vigor: nearness * mix(90, 360, @grip),
-    pull: inward.normalize_or_zero() * (nearness * @grip * 0.9),
+    vigor: nearness * mix(90, hauling_vigor, @grip),
+    pull: inward.normalize_or_zero() * (nearness * @grip * 0.97),
   }
 }
