@@ -1,75 +1,111 @@
-// The page: it steps the round 60 times a second, and draws it on each frame.
+// The page: the field, with the score above it and a key to its colors below.
 import browser
-import gpu
-import graphics
-import shading { Vec2, vec2 }
-import ./art/scene
-import ./game { Game }
-import ./hand { Touch }
-import ./lens { Lens }
+import icons { Icon }
+import widgets/shortcuts { Command }
+import widgets/tooltips
+import ./district { District }
+import ./session
+import ./status { Status, as_clock }
 
-const step_seconds = 1.0 / 60.0
+type Control = autopilot | restart | next
 
-var has_gpu: Bool? = none
-var pointer: Pointer? = none
+const commands: List<Command<Control>> = [
+  Command { id: :autopilot, label: "Turn the autopilot on or off", keys: "a" },
+  Command { id: :restart, label: "Start over", keys: "r" },
+  Command { id: :next, label: "Go to the next district", keys: "n" },
+]
 
-// `uv` runs from (0, 0) to (1, 1) across the canvas.
-data Pointer { uv: Vec2, is_pressed: Bool }
+var listener = shortcuts.Listener()
 
-fn follow(event: PointerEvent, is_pressed: Bool) {
-  uv = vec2(F32(event.x / max(event.width, 1.0)), F32(event.y / max(event.height, 1.0)))
-  @pointer = Pointer { uv, is_pressed }
-}
-
-// A browser may take its GPU away, as after a long sleep, and then have none for a while.
-task find_gpu {
-  loop {
-    @has_gpu = await gpu.start()
-    if @has_gpu == true {
-      await gpu.lost()
-      @has_gpu = none
-    }
-
-    await sleep(2s)
-  }
-}
-
-// Nothing is kept on the GPU between frames, so a round only pauses while the GPU is away.
-fn play(canvas: HTMLCanvasElement) {
-  var game = Game()
-  var last_frame = await Window.next_frame(), unspent = step_seconds / 4.0
-  loop {
-    now = await Window.next_frame()
-
-    // Steps are all the same length. A hidden tab gets no frames, so the gap is limited.
-    unspent = min(unspent + (now - last_frame) / 1000.0, 6.25 * step_seconds)
-    last_frame = now
-    if @has_gpu != true { continue }
-
-    graphics.resize_to_display(canvas)
-    lens = Lens(vec2(F32(canvas.width), F32(canvas.height)))
-    touch = @pointer.map(it => Touch { at: lens.point_under(it.uv), is_pressed: it.is_pressed })
-    while unspent >= step_seconds {
-      game.step(touch, F32(step_seconds))
-      unspent -= step_seconds
-    }
-
-    scene.draw(canvas, game.round, lens)
+fn use(control: Control) {
+  now = session.latest else return
+  match control {
+    :autopilot => session.give(:toggle_autopilot)
+    :restart => session.give(:begin(now.district))
+    :next => session.give(:begin(now.district.next()))
   }
 }
 
 view Page() {
-  <main>
-    <canvas
-      role="img"
-      aria-label="A crowd of tiles, which glow where they have just moved."
-      on.mount={await play(element)}
-      on.pointerdown={follow(event, true)}
-      on.pointermove={follow(event, @pointer?.is_pressed == true)}
-      on.pointerup={follow(event, false)}
-      on.pointerleave={@pointer = none}
-      on.pointercancel={@pointer = none}
-    ></canvas>
-    if @has_gpu == false { <p>"This page needs WebGPU."</p> }
+  <main
+    class="game dark"
+    on.keydown={if @listener.press(event, commands) is some(control) { use(control) }}
+  >
+    <header>
+      <h1>"Room to Get Through"</h1>
+      if session.latest is some(now) {
+        <Score now={now}/>
+        <Controls now={now}/>
+      }
+    </header>
+    <div class="field">
+      <canvas
+        role="img"
+        aria-label="An ambulance in a crowd of tiles, which glow where they have just moved."
+        on.mount={await session.play(element)}
+        on.pointerdown={session.point(event, true)}
+        on.pointermove={session.move_pointer(event)}
+        on.pointerup={session.point(event, false)}
+        on.pointerleave={session.lose_pointer()}
+        on.pointercancel={session.lose_pointer()}
+      ></canvas>
+      if session.has_gpu == false { <p class="card notice">"This page needs WebGPU."</p> }
+      if session.latest is some(now) and now.cells_to_go == 0 { <Arrival now={now}/> }
+    </div>
+    <footer>
+      if session.latest is some(now) { <Key now={now}/> }
+    </footer>
+    <tooltips.Tooltips/>
   </main>
+}
+
+view Score(now: Status) {
+  <dl class="score">
+    <div><dt>"To go"</dt><dd>"{now.cells_to_go}"</dd></div>
+    <div><dt>"Time"</dt><dd>{as_clock(now.seconds)}</dd></div>
+  </dl>
+}
+
+view Controls(now: Status) {
+  <div class="controls">
+    <select aria-label="District" value={now.district} on.change={session.give(:begin(value))}>
+      for district in District.all {
+        <option value={district.name}>{district.title}</option>
+      }
+    </select>
+    <button
+      class="ghost"
+      aria-label="Autopilot"
+      aria-pressed={now.is_on_autopilot}
+      data-tip="Watch it play itself"
+      data-tip-keys="A"
+      on.click={use(:autopilot)}
+    >
+      <Icon name={icons.bot}/><span class="word">"Autopilot"</span>
+    </button>
+    <button
+      class="ghost icon"
+      aria-label="Start over"
+      data-tip="Start over"
+      data-tip-keys="R"
+      on.click={use(:restart)}
+    >
+      <Icon name={icons.rotate_ccw}/>
+    </button>
+  </div>
+}
+
+view Arrival(now: Status) {
+  <section class="card stack notice">
+    <h2>"Through in {as_clock(now.seconds)}"</h2>
+    <button class="primary" on.click={use(:next)}>"On to {now.district.next().title}"</button>
+  </section>
+}
+
+view Key(now: Status) {
+  <p class="advice" role="status">{now.advice.text}</p>
+  <p class="legend">"just moved"<span class="ramp"></span>"frozen"</p>
+  <p class="census">
+    "{now.tiles.with_commas()} tiles · {now.gaps.with_commas()} gaps · at most {now.district.limit} neighbors"
+  </p>
 }

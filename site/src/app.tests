@@ -1,4 +1,4 @@
-import shading { Vec2 }
+import shading { Vec2, vec2 }
 import test_tabs { BrowserTab, TestColor, css, open_blank_tab, open_tab, wait }
 import ./grid { Spot, cell_count }
 import ./round { Round }
@@ -6,7 +6,7 @@ import ./round { Round }
 with test_tabs
 
 // Drawing in software is slow, so the tab has few frames, and draws only when a test will look.
-fn open_game(width: Int = 780, height: Int = 444) -> BrowserTab {
+fn open_game(width: Int = 910, height: Int = 620) -> BrowserTab {
   tab = open_blank_tab()
   tab.add_gpu()
   tab.resize(width, height)
@@ -73,8 +73,8 @@ test "frozen tiles are icy, lively ones are fiery, and gaps are dark" {
   expect tiles_aged(round, 1, 1.5)[..10].count(spot => is_fiery(color_of(tab, spot.center()))) >= 8
 }
 
-fn is_far_from(spot: Spot, others: [Spot]) -> Bool {
-  others.all(other => (other.center() - spot.center()).length() > 5)
+fn is_far_from(spot: Spot, others: [Spot], cells: F32 = 5) -> Bool {
+  others.all(other => (other.center() - spot.center()).length() > cells)
 }
 
 fn is_white(color: TestColor) -> Bool { min(color.r, min(color.g, color.b)) > 215 }
@@ -87,7 +87,7 @@ fn is_green(color: TestColor) -> Bool {
 
 test "the ambulance stands at the start, and its bay and the hospital at the far end" {
   set_time_limit(2m)
-  tab = open_game(1300, 800)
+  tab = open_game(1300, 840)
   draw_frame(tab)
   expect is_red(color_of(tab, vec2(7, 36))) and is_white(color_of(tab, vec2(5.2, 36)))
   expect is_green(color_of(tab, vec2(109.5, 34))) and is_green(color_of(tab, vec2(123.5, 36)))
@@ -96,7 +96,7 @@ test "the ambulance stands at the start, and its bay and the hospital at the far
 // Pressing in one place finds too few gaps for a hollow, so this gathers them along the way.
 test "a drag leaves a glowing trail, and a hollow under the pointer, inside a ring" {
   set_time_limit(2m)
-  (tab, center) = (open_game(1300, 800), vec2(35.5, 41.5))
+  (tab, center) = (open_game(1300, 840), vec2(35.5, 41.5))
   point_to(tab, vec2(100, 41.5))
   tab.pointer_down()
   wait(100ms)
@@ -121,4 +121,71 @@ test "the picture comes back after the GPU is lost" {
   wait(3s)
   draw_frame(tab)
   expect not is_dark(color_of(tab, vec2(64.5, 0.5)))
+}
+
+fn score(tab: BrowserTab) -> List<Text> { tab.texts(css(".score dd")) }
+
+fn advice(tab: BrowserTab) -> Text { tab.texts(css(".advice")).join("") }
+
+test "the first screen gives the score, the census and what to do" {
+  set_time_limit(2m)
+  tab = open_game()
+  expect score(tab) == ["101", "0:00"]
+  expect tab.texts(css(".census")) == ["8,474 tiles · 334 gaps · at most 6 neighbors"]
+  expect advice(tab) == "Press on a glowing pocket, and drag it to the ambulance’s nose."
+}
+
+test "gaps that are dragged to the nose move the ambulance, and the census stays the same" {
+  set_time_limit(2m)
+  tab = open_game(1300, 840)
+  point_to(tab, vec2(85, 36))
+  tab.pointer_down()
+  wait(100ms)
+  point_to(tab, vec2(16, 36))
+  wait(8500ms)
+  draw_frame(tab)
+
+  moved = 101 - (score(tab)[0].to_int() else 101)
+  expect moved >= 3 and score(tab)[1] == "0:08"
+  expect is_red(color_of(tab, vec2(7 + F32(moved), 36)))
+  expect tab.texts(css(".census")) == ["8,474 tiles · 334 gaps · at most 6 neighbors"]
+  expect advice(tab).contains("come out behind it")
+
+  tab.pointer_up()
+  tab.press("r")
+  wait(200ms)
+  expect score(tab) == ["101", "0:00"]
+}
+
+test "a press where nothing can move says why" {
+  set_time_limit(2m)
+  tab = open_game()
+  tab.type("District", "Cooling Glass")
+  wait(200ms)
+
+  glass = Round(:glass, 2)
+  recent = tiles_aged(glass, 0, 20)
+  frozen = tiles_aged(glass, 100, 100_000).first_where(spot => is_far_from(spot, recent, 16))
+  point_to(tab, (frozen else panic("there's no continent")).center())
+  tab.pointer_down()
+  wait(500ms)
+  expect advice(tab) == "Nothing here has room to move. Start from a pocket that glows."
+}
+
+test "stalls, trees, water and columns are drawn where their walls are" {
+  set_time_limit(3m)
+  tab = open_game(1300, 840)
+  draw_frame(tab)
+  expect color_of(tab, vec2(25, 18.5)).r > 130 and color_of(tab, vec2(25.8, 18.5)).r < 70
+
+  tab.press("n")
+  draw_frame(tab)
+  (tree, pond) = (color_of(tab, vec2(18, 14)), color_of(tab, vec2(59, 52)))
+  expect tree.g > tree.r and tree.g > tree.b and pond.r < 60 and pond.b < 70
+  expect tab.has_text(css(".census"), "at most 5 neighbors")
+
+  tab.type("District", "The Colonnade")
+  draw_frame(tab)
+  column = color_of(tab, vec2(22, 24))
+  expect column.r > 150 and 0 < column.b - column.r < 30
 }

@@ -68,3 +68,13 @@ fn choose_heading(roll: F32, pull: Vec2) -> Heading {
 }
 
 pub fn Crowd.advance(edit self) -> Bool { @field.advance() }
+
+// Whether any tile in this circle has moved in the last second.
+pub fn Crowd.is_alive_near(self, center: Vec2, radius: F32) -> Bool {
+  for index, mark in @marks {
+    is_recent = @time - mark.moved_at < 1
+    if is_recent and (Spot.at_index(index).center() - center).length() < radius { return true }
+  }
+
+  false
+}

@@ -1,0 +1,70 @@
+// Runs the game in the page: it passes input on, steps it 60 times a second, and draws each frame.
+import browser
+import gpu
+import graphics
+import shading { Vec2, vec2 }
+import ./art/scene
+import ./game { Game, Order }
+import ./hand { Touch }
+import ./lens { Lens }
+import ./status { Status }
+
+const step_seconds = 1.0 / 60.0
+
+pub var has_gpu: Bool? = none
+pub var latest: Status? = none
+var orders: List<Order> = []
+var pointer: Pointer? = none
+
+// `uv` runs from (0, 0) to (1, 1) across the canvas.
+data Pointer { uv: Vec2, is_pressed: Bool }
+
+pub fn give(order: Order) { @orders.push(order) }
+
+pub fn point(event: PointerEvent, is_pressed: Bool) {
+  uv = vec2(F32(event.x / max(event.width, 1.0)), F32(event.y / max(event.height, 1.0)))
+  @pointer = Pointer { uv, is_pressed }
+}
+
+pub fn move_pointer(event: PointerEvent) { point(event, @pointer?.is_pressed == true) }
+
+pub fn lose_pointer() { @pointer = none }
+
+// A browser may take its GPU away, as after a long sleep, and then have none for a while.
+task find_gpu {
+  loop {
+    @has_gpu = await gpu.start()
+    if @has_gpu == true {
+      await gpu.lost()
+      @has_gpu = none
+    }
+
+    await sleep(2s)
+  }
+}
+
+// Nothing is kept on the GPU between frames, so the game only pauses while the GPU is away.
+pub fn play(canvas: HTMLCanvasElement) {
+  var game = Game()
+  var last_frame = await Window.next_frame(), unspent = step_seconds / 4.0
+  loop {
+    now = await Window.next_frame()
+
+    // Steps are all the same length. A hidden tab gets no frames, so the gap is limited.
+    unspent = min(unspent + (now - last_frame) / 1000.0, 6.25 * step_seconds)
+    last_frame = now
+    if @has_gpu != true { continue }
+
+    graphics.resize_to_display(canvas)
+    lens = Lens(vec2(F32(canvas.width), F32(canvas.height)))
+    touch = @pointer.map(it => Touch { at: lens.point_under(it.uv), is_pressed: it.is_pressed })
+    for order in replace(edit @orders, []) { game.obey(order) }
+    while unspent >= step_seconds {
+      game.step(touch, F32(step_seconds))
+      unspent -= step_seconds
+    }
+
+    @latest = Status.of(game)
+    scene.draw(canvas, game.round, lens)
+  }
+}

@@ -1,0 +1,53 @@
+// What the page says about the game.
+import ./district { District }
+import ./field { finish }
+import ./game { Game }
+import ./hand
+
+pub table Advice | text: Str {
+  begin          | "Press on a glowing pocket, and drag it to the ambulance’s nose."
+  frozen         | "Nothing here has room to move. Start from a pocket that glows."
+  deliver        | "Bring gaps to the nose, until all four cells ahead are empty."
+  recycle        | "The gaps that it drives into come out behind it. Haul them round again."
+  watch          | "The autopilot is driving. Press on the crowd to take over."
+  rest           | "The ambulance got through."
+}
+
+pub data Status {
+  district: District,
+  cells_to_go: Int,
+  seconds: Int,
+  tiles: Int,
+  gaps: Int,
+  is_on_autopilot: Bool,
+  advice: Advice,
+}
+
+pub fn Status.of(game: Game) -> Status {
+  (round, crowd) = (game.round, game.round.crowd)
+  Status {
+    district: round.district,
+    cells_to_go: finish - crowd.field.nose,
+    seconds: round.clock.floor().to_int_clamped(0, Int.max_value()),
+    tiles: crowd.field.count(:tile),
+    gaps: crowd.field.count(:gap),
+    is_on_autopilot: game.is_on_autopilot(),
+    advice: advice_for(game),
+  }
+}
+
+fn advice_for(game: Game) -> Advice {
+  round = game.round
+  if round.has_arrived() { return :rest }
+  if game.is_on_autopilot() { return :watch }
+  if round.clock == 0 { return :begin }
+  if round.hand.is_closed and not round.crowd.is_alive_near(round.hand.at, hand.reach) {
+    return :frozen
+  }
+
+  if round.crowd.field.nose > field.start { :recycle } else { :deliver }
+}
+
+pub fn as_clock(seconds: Int) -> Text { "{seconds / 60}:{(seconds % 60).zero_pad(2)}" }
+
+expect as_clock(0) == "0:00" and as_clock(65) == "1:05" and as_clock(3600) == "60:00"
