@@ -49,6 +49,9 @@ html, body { height: 100%; overflow: hidden; }
 .controls select { width: auto; margin-right: 0.5rem; }
 .controls [aria-pressed="true"] { color: var(--primary-text); }
 
+/* The button fills from the left as the siren recharges. */
+.siren { background: linear-gradient(#2459d8, #2459d8) no-repeat #141b30; color: white; }
+
 .advice { flex: 1; font-size: 0.9375rem; color: var(--foreground); }
 .legend { display: flex; align-items: center; gap: 0.5rem; }
 

@@ -7,9 +7,10 @@ import ./district { District }
 import ./session
 import ./status { Status, as_clock }
 
-type Control = autopilot | restart | next
+type Control = siren | autopilot | restart | next
 
 const commands: List<Command<Control>> = [
+  Command { id: :siren, label: "Sound the siren", keys: "s" },
   Command { id: :autopilot, label: "Turn the autopilot on or off", keys: "a" },
   Command { id: :restart, label: "Start over", keys: "r" },
   Command { id: :next, label: "Go to the next district", keys: "n" },
@@ -20,6 +21,7 @@ var listener = shortcuts.Listener()
 fn use(control: Control) {
   now = session.latest else return
   match control {
+    :siren => session.give(:sound_siren)
     :autopilot => session.give(:toggle_autopilot)
     :restart => session.give(:begin(now.district))
     :next => session.give(:begin(now.district.next()))
@@ -73,6 +75,17 @@ view Controls(now: Status) {
         <option value={district.name}>{district.title}</option>
       }
     </select>
+    <button
+      class="siren"
+      aria-label="Siren"
+      disabled={not now.can_sound_siren}
+      style.background-size="{now.siren_percent}% 100%"
+      data-tip="Sweep pockets toward the nose"
+      data-tip-keys="S"
+      on.click={use(:siren)}
+    >
+      <Icon name={icons.siren}/><span class="word">"Siren"</span>
+    </button>
     <button
       class="ghost"
       aria-label="Autopilot"

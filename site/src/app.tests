@@ -189,3 +189,18 @@ test "stalls, trees, water and columns are drawn where their walls are" {
   column = color_of(tab, vec2(22, 24))
   expect column.r > 150 and 0 < column.b - column.r < 30
 }
+
+test "the siren's ring closes in on the nose, and its button waits for it to recharge" {
+  set_time_limit(2m)
+  tab = open_game(1300, 840)
+  tab.click("Siren")
+  wait(900ms)
+  draw_frame(tab)
+
+  // After a second, the crest has come 11 cells in from 44.
+  expect [vec2(15, 3), vec2(15, 69)].all(at => color_of(tab, at).b > 200)
+  expect color_of(tab, vec2(15, 6)).b < 170
+  expect tab.is_disabled("Siren")
+  wait(20s)
+  expect tab.is_enabled("Siren")
+}

@@ -15,6 +15,12 @@ const long_ago: F32 = -10_000
 // is urged to go, and at a length of 1 it never goes the other way.
 pub data Urge { vigor: F32 = 0, pull: Vec2 = Vec2.zero() }
 
+// Two urges at once, where the more vigorous has more say in the pull.
+pub fn Urge.plus(self, other: Urge) -> Urge {
+  vigor = @vigor + other.vigor
+  Urge { vigor, pull: @pull.mix(other.pull, other.vigor / max(vigor, 1)) }
+}
+
 // What a tile carries with it. A hop takes no time, but the picture of the tile slides after it,
 // and `lag` is how far behind that was at `moved_at`. `grain`, from 0 to 1, tells tiles apart.
 pub data Mark { moved_at: F32 = long_ago, lag: Vec2 = Vec2.zero(), grain: F32 }

@@ -9,7 +9,10 @@ import ./round { Round }
 const seconds_before_autopilot: F32 = 10
 const seconds_at_hospital: F32 = 6
 
-pub type Order = begin(District) | toggle_autopilot
+// The autopilot shows what the hand can do before it turns to the siren.
+const seconds_before_siren: F32 = 8
+
+pub type Order = begin(District) | sound_siren | toggle_autopilot
 
 // `unattended` is the seconds since the page opened, until somebody does something. `parked` is the
 // seconds since the ambulance arrived.
@@ -29,6 +32,7 @@ pub fn Game.obey(edit self, order: Order) {
   @unattended = none
   match order {
     :begin(district) => @begin(district)
+    :sound_siren => @round.sound_siren()
     :toggle_autopilot => if @is_on_autopilot() { @autopilot = none } else { @engage_autopilot() }
   }
 }
@@ -50,6 +54,7 @@ pub fn Game.step(edit self, touch: Touch?, seconds: F32) {
   if edit @unattended is some(waited) { waited += seconds }
   if (@unattended else 0) > seconds_before_autopilot { @engage_autopilot() }
 
+  if @is_on_autopilot() and @round.clock > seconds_before_siren { @round.sound_siren() }
   guiding = @guiding_touch(touch, seconds)
   @round.step(guiding, seconds)
 

@@ -1,18 +1,21 @@
 // One trip across one district.
+import shading { vec2 }
 import ./crowd { Crowd, Urge }
 import ./district { District }
 import ./field
 import ./hand { Hand, Touch }
+import ./siren { Siren }
 
 // The crowd jostles for this long before a round begins, so that it already has its channels.
 const warm_up_seconds = 30
 
 // The ambulance moves a whole cell at a time, and its picture glides after it, to `shown_nose`.
-// `clock` is the seconds from the first press until the ambulance arrives.
+// `clock` is the seconds from the first press or siren until the ambulance arrives.
 pub type Round {
   pub readonly district: District,
   pub readonly crowd: Crowd,
   pub readonly hand: Hand = Hand {},
+  pub readonly siren: Siren = Siren {},
   pub readonly clock: F32 = 0,
   pub readonly shown_nose: F32 = F32(field.start),
 }
@@ -25,10 +28,20 @@ pub fn Round.new(district: District, seed: Int) -> Round {
 
 pub fn Round.has_arrived(self) -> Bool { @crowd.field.has_arrived() }
 
+pub fn Round.can_sound_siren(self) -> Bool { @siren.is_ready() and not @has_arrived() }
+
+pub fn Round.sound_siren(edit self) {
+  if @can_sound_siren() {
+    @siren = Siren { center: vec2(F32(@crowd.field.nose) + 2, field.lane_middle), age: 0 }
+  }
+}
+
 pub fn Round.step(edit self, touch: Touch?, seconds: F32) {
   @hand.follow(touch, seconds)
-  if (@clock > 0 or @hand.is_closed) and not @has_arrived() { @clock += seconds }
-  @crowd.jostle(seconds, gap => @hand.urge_at(gap.center()))
+  @siren.age += seconds
+  has_begun = @clock > 0 or @hand.is_closed or not @siren.is_ready()
+  if has_begun and not @has_arrived() { @clock += seconds }
+  @crowd.jostle(seconds, gap => @hand.urge_at(gap.center()).plus(@siren.urge_at(gap.center())))
 
   // It waits for its picture, so that it doesn't dart across a hollow.
   if F32(@crowd.field.nose) - @shown_nose < 0.3 { _ = @crowd.advance() }

@@ -1,4 +1,4 @@
-import shading { Vec2, vec2 }
+import shading { Vec2 }
 
 const tick: F32 = 1.0 / 60
 
@@ -80,4 +80,23 @@ test "the clock starts at the first press, and then runs whatever the hand does"
   round.hold(Touch { at: vec2(70, 15), is_pressed: true }, 1)
   round.hold(none, 2)
   expect (round.clock - 3).abs() < 0.01
+}
+
+test "the siren sweeps gaps to the nose from far away, and starts the clock" {
+  var round = Round(:market, each(1..4))
+  before = round.gaps_near(vec2(15, 36), 14)
+  round.sound_siren()
+  round.hold(none, 5)
+  expect round.gaps_near(vec2(15, 36), 14) > before + 10
+  expect round.clock > 4.9
+}
+
+test "the siren takes twenty seconds to recharge" {
+  var round = Round(:market, 1)
+  round.sound_siren()
+  round.hold(none, 19)
+  round.sound_siren()
+  expect not round.can_sound_siren() and round.siren.urge_at(vec2(15, 36)) == Urge {}
+  round.hold(none, 2)
+  expect round.can_sound_siren()
 }

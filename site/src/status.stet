@@ -19,6 +19,8 @@ pub data Status {
   seconds: Int,
   tiles: Int,
   gaps: Int,
+  siren_percent: Int,
+  can_sound_siren: Bool,
   is_on_autopilot: Bool,
   advice: Advice,
 }
@@ -31,6 +33,8 @@ pub fn Status.of(game: Game) -> Status {
     seconds: round.clock.floor().to_int_clamped(0, Int.max_value()),
     tiles: crowd.field.count(:tile),
     gaps: crowd.field.count(:gap),
+    siren_percent: (round.siren.charge() * 100).to_int_clamped(0, 100),
+    can_sound_siren: round.can_sound_siren(),
     is_on_autopilot: game.is_on_autopilot(),
     advice: advice_for(game),
   }

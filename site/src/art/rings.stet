@@ -2,9 +2,11 @@
 import shading { Quad, Rgb, Rgba, Vec2, fract, mix, rgb, smoothstep }
 import ../hand { Hand, reach }
 import ../lens { Lens }
+import ../siren { Siren }
 import ./shapes { outline }
 
 const mint = rgb(0.25, 1.3, 1.1)
+const siren_blue = rgb(0.08, 0.35, 1.6)
 
 pub fn hand_quad(hand: Hand) -> Quad {
   Quad.square(hand.at, max(reach, (hand.goal - hand.at).length()) + 1)
@@ -20,4 +22,19 @@ pub fn hand_color(hand: Hand, point: Vec2, time: F32, lens: Lens) -> Rgba {
     * smoothstep(2, reach, distance) * lens.cover(distance - reach)
   tether = lens.cover(max(shapes.segment(point, hand.at, hand.goal) - 0.07, reach - distance))
   mint.with_alpha((max(rim, tether) + ripples * hand.grip * 0.14) * hand.presence)
+}
+
+pub fn siren_quad(wave: Siren) -> Quad {
+  Quad.square(wave.center, max(wave.radius() + siren.depth, 0))
+}
+
+// A bright crest, with fainter rings that fade away behind it.
+pub fn siren_color(wave: Siren, point: Vec2, lens: Lens) -> Rgba {
+  behind = (point - wave.center).length() - wave.radius()
+  crest = lens.cover(outline(behind, 0.3))
+  echoes = smoothstep(0, 0.08, fract(behind / 2)) * smoothstep(0.7, 0, fract(behind / 2))
+    * smoothstep(siren.depth, 0, behind)
+  siren_blue.with_alpha(
+    (crest + (if behind > 0 { echoes * 0.25 } else { 0 })) * wave.strength_at(point)
+  )
 }

@@ -102,6 +102,9 @@ fn draw_ambulance(edit pass: RenderPass, round: Round, vehicle: Ambulance, lens:
 }
 
 fn draw_rings(edit pass: RenderPass, round: Round, lens: Lens) {
+  waves = gpu.Buffer.of([round.siren])
+  quads.draw(edit pass, waves, :add, rings.siren_quad, (at, it) => rings.siren_color(it, at, lens))
+
   (hands, time) = (gpu.Buffer.of([round.hand]), round.crowd.time)
   quads.draw(
     edit pass,
