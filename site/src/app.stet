@@ -7,11 +7,12 @@ import ./district { District }
 import ./session
 import ./status { Status, as_clock }
 
-type Control = siren | autopilot | restart | next
+type Control = siren | autopilot | close_up | restart | next
 
 const commands: List<Command<Control>> = [
   Command { id: :siren, label: "Sound the siren", keys: "s" },
   Command { id: :autopilot, label: "Turn the autopilot on or off", keys: "a" },
+  Command { id: :close_up, label: "Zoom in or out", keys: "z" },
   Command { id: :restart, label: "Start over", keys: "r" },
   Command { id: :next, label: "Go to the next district", keys: "n" },
 ]
@@ -23,6 +24,7 @@ fn use(control: Control) {
   match control {
     :siren => session.give(:sound_siren)
     :autopilot => session.give(:toggle_autopilot)
+    :close_up => session.toggle_close_up()
     :restart => session.give(:begin(now.district))
     :next => session.give(:begin(now.district.next()))
   }
@@ -96,16 +98,22 @@ view Controls(now: Status) {
     >
       <Icon name={icons.bot}/><span class="word">"Autopilot"</span>
     </button>
-    <button
-      class="ghost icon"
-      aria-label="Start over"
-      data-tip="Start over"
-      data-tip-keys="R"
-      on.click={use(:restart)}
+    <IconButton
+      label="Close-up"
+      data-tip-keys="Z"
+      aria-pressed={session.is_close_up}
+      on.click={use(:close_up)}
     >
+      <Icon name={icons.zoom_in}/>
+    </IconButton>
+    <IconButton label="Start over" data-tip-keys="R" on.click={use(:restart)}>
       <Icon name={icons.rotate_ccw}/>
-    </button>
+    </IconButton>
   </div>
+}
+
+view IconButton(label: Str, children: view(), ...button) {
+  <button class="ghost icon" aria-label={label} data-tip={label} ...>children()</button>
 }
 
 view Arrival(now: Status) {

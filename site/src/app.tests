@@ -204,3 +204,32 @@ test "the siren's ring closes in on the nose, and its button waits for it to rec
   wait(20s)
   expect tab.is_enabled("Siren")
 }
+
+test "a close-up enlarges the ambulance" {
+  set_time_limit(2m)
+  tab = open_game()
+  tab.click("Close-up")
+  wait(2s)
+  draw_frame(tab)
+
+  // The canvas now spans 42% of 130 cells, and the cross is 8 cells from its left edge.
+  canvas = tab.bounding_box(css("canvas"))
+  expect is_red(tab.color_at(css("canvas"), canvas.width * 8 / 54.6, canvas.height / 2))
+}
+
+test "on a phone the ambulance drives upward, and the controls fit" {
+  set_time_limit(2m)
+  tab = open_game(370, 800)
+  draw_frame(tab)
+
+  canvas = tab.bounding_box(css("canvas"))
+  cell = min(canvas.height / 130, canvas.width / 74)
+  expect is_red(tab.color_at(css("canvas"), 185, canvas.height / 2 + 57 * cell))
+  expect is_green(tab.color_at(css("canvas"), 185, canvas.height / 2 - 59.5 * cell))
+  expect tab.bounding_boxes(css("button")).all(box => box.x + box.width <= 370)
+
+  tab.finger_down(css("canvas"), 185, 300)
+  wait(1500ms)
+  tab.finger_up()
+  expect score(tab)[1] == "0:01"
+}

@@ -6,13 +6,14 @@ import shading { Vec2, vec2 }
 import ./art/scene
 import ./game { Game, Order }
 import ./hand { Touch }
-import ./lens { Lens }
+import ./lens { Zoom }
 import ./status { Status }
 
 const step_seconds = 1.0 / 60.0
 
 pub var has_gpu: Bool? = none
 pub var latest: Status? = none
+pub var is_close_up = false
 var orders: List<Order> = []
 var pointer: Pointer? = none
 
@@ -20,6 +21,8 @@ var pointer: Pointer? = none
 data Pointer { uv: Vec2, is_pressed: Bool }
 
 pub fn give(order: Order) { @orders.push(order) }
+
+pub fn toggle_close_up() { @is_close_up = not @is_close_up }
 
 pub fn point(event: PointerEvent, is_pressed: Bool) {
   uv = vec2(F32(event.x / max(event.width, 1.0)), F32(event.y / max(event.height, 1.0)))
@@ -45,7 +48,7 @@ task find_gpu {
 
 // Nothing is kept on the GPU between frames, so the game only pauses while the GPU is away.
 pub fn play(canvas: HTMLCanvasElement) {
-  var game = Game()
+  var game = Game(), zoom = Zoom {}
   var last_frame = await Window.next_frame(), unspent = step_seconds / 4.0
   loop {
     now = await Window.next_frame()
@@ -56,11 +59,13 @@ pub fn play(canvas: HTMLCanvasElement) {
     if @has_gpu != true { continue }
 
     graphics.resize_to_display(canvas)
-    lens = Lens(vec2(F32(canvas.width), F32(canvas.height)))
+    pixels = vec2(F32(canvas.width), F32(canvas.height))
+    lens = zoom.lens(pixels)
     touch = @pointer.map(it => Touch { at: lens.point_under(it.uv), is_pressed: it.is_pressed })
     for order in replace(edit @orders, []) { game.obey(order) }
     while unspent >= step_seconds {
       game.step(touch, F32(step_seconds))
+      zoom.follow(game.round.shown_nose, @is_close_up, F32(step_seconds))
       unspent -= step_seconds
     }
 
