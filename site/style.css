@@ -37,8 +37,13 @@ html, body { height: 100%; overflow: hidden; }
   translate: -50% -50%;
   width: max-content;
   max-width: 90%;
+  padding: 1.5rem 2rem;
   text-align: center;
+  background: #080c19e8;
 }
+
+.notice button { align-self: stretch; justify-self: stretch; }
+.notice h2 { font-size: 1.75rem; }
 
 .score { display: flex; gap: 1.25rem; margin: 0; }
 .score div { display: flex; align-items: baseline; gap: 0.4rem; }

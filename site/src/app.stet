@@ -4,6 +4,7 @@ import icons { Icon }
 import widgets/shortcuts { Command }
 import widgets/tooltips
 import ./district { District }
+import ./records
 import ./session
 import ./status { Status, as_clock }
 
@@ -67,6 +68,9 @@ view Score(now: Status) {
   <dl class="score">
     <div><dt>"To go"</dt><dd>"{now.cells_to_go}"</dd></div>
     <div><dt>"Time"</dt><dd>{as_clock(now.seconds)}</dd></div>
+    if records.best(now.district) is some(best) {
+      <div><dt>"Best"</dt><dd>{as_clock(best)}</dd></div>
+    }
   </dl>
 }
 
@@ -119,6 +123,11 @@ view IconButton(label: Str, children: view(), ...button) {
 view Arrival(now: Status) {
   <section class="card stack notice">
     <h2>"Through in {as_clock(now.seconds)}"</h2>
+    if now.was_helped {
+      <p>"With the autopilot’s help."</p>
+    } else if records.best(now.district) == now.seconds {
+      <p>"That’s your best here."</p>
+    }
     <button class="primary" on.click={use(:next)}>"On to {now.district.next().title}"</button>
   </section>
 }

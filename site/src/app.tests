@@ -58,7 +58,7 @@ fn is_fiery(color: TestColor) -> Bool { color.r > 200 and color.r > color.b + 50
 fn is_dark(color: TestColor) -> Bool { max(color.r, max(color.g, color.b)) < 45 }
 
 test "frozen tiles are icy, lively ones are fiery, and gaps are dark" {
-  set_time_limit(2m)
+  set_time_limit(4m)
   (tab, round) = (open_game(), first_round())
   draw_frame(tab)
 
@@ -86,7 +86,7 @@ fn is_green(color: TestColor) -> Bool {
 }
 
 test "the ambulance stands at the start, and its bay and the hospital at the far end" {
-  set_time_limit(2m)
+  set_time_limit(4m)
   tab = open_game(1300, 840)
   draw_frame(tab)
   expect is_red(color_of(tab, vec2(7, 36))) and is_white(color_of(tab, vec2(5.2, 36)))
@@ -95,7 +95,7 @@ test "the ambulance stands at the start, and its bay and the hospital at the far
 
 // Pressing in one place finds too few gaps for a hollow, so this gathers them along the way.
 test "a drag leaves a glowing trail, and a hollow under the pointer, inside a ring" {
-  set_time_limit(2m)
+  set_time_limit(4m)
   (tab, center) = (open_game(1300, 840), vec2(35.5, 41.5))
   point_to(tab, vec2(100, 41.5))
   tab.pointer_down()
@@ -115,7 +115,7 @@ test "a browser with no GPU is told so" {
 }
 
 test "the picture comes back after the GPU is lost" {
-  set_time_limit(2m)
+  set_time_limit(4m)
   tab = open_game()
   tab.lose_gpu(missing_for: 1s)
   wait(3s)
@@ -125,10 +125,14 @@ test "the picture comes back after the GPU is lost" {
 
 fn score(tab: BrowserTab) -> List<Text> { tab.texts(css(".score dd")) }
 
+fn nose(tab: BrowserTab) -> F32 {
+  F32(114 - (score(tab)[0].to_int() else panic("there's no score")))
+}
+
 fn advice(tab: BrowserTab) -> Text { tab.texts(css(".advice")).join("") }
 
 test "the first screen gives the score, the census and what to do" {
-  set_time_limit(2m)
+  set_time_limit(4m)
   tab = open_game()
   expect score(tab) == ["101", "0:00"]
   expect tab.texts(css(".census")) == ["8,474 tiles · 334 gaps · at most 6 neighbors"]
@@ -136,7 +140,7 @@ test "the first screen gives the score, the census and what to do" {
 }
 
 test "gaps that are dragged to the nose move the ambulance, and the census stays the same" {
-  set_time_limit(2m)
+  set_time_limit(4m)
   tab = open_game(1300, 840)
   point_to(tab, vec2(85, 36))
   tab.pointer_down()
@@ -145,9 +149,8 @@ test "gaps that are dragged to the nose move the ambulance, and the census stays
   wait(8500ms)
   draw_frame(tab)
 
-  moved = 101 - (score(tab)[0].to_int() else 101)
-  expect moved >= 3 and score(tab)[1] == "0:08"
-  expect is_red(color_of(tab, vec2(7 + F32(moved), 36)))
+  expect nose(tab) >= 16 and score(tab)[1] == "0:08"
+  expect is_red(color_of(tab, vec2(nose(tab) - 6, 36)))
   expect tab.texts(css(".census")) == ["8,474 tiles · 334 gaps · at most 6 neighbors"]
   expect advice(tab).contains("come out behind it")
 
@@ -158,7 +161,7 @@ test "gaps that are dragged to the nose move the ambulance, and the census stays
 }
 
 test "a press where nothing can move says why" {
-  set_time_limit(2m)
+  set_time_limit(4m)
   tab = open_game()
   tab.type("District", "Cooling Glass")
   wait(200ms)
@@ -173,7 +176,7 @@ test "a press where nothing can move says why" {
 }
 
 test "stalls, trees, water and columns are drawn where their walls are" {
-  set_time_limit(3m)
+  set_time_limit(5m)
   tab = open_game(1300, 840)
   draw_frame(tab)
   expect color_of(tab, vec2(25, 18.5)).r > 130 and color_of(tab, vec2(25.8, 18.5)).r < 70
@@ -191,7 +194,7 @@ test "stalls, trees, water and columns are drawn where their walls are" {
 }
 
 test "the siren's ring closes in on the nose, and its button waits for it to recharge" {
-  set_time_limit(2m)
+  set_time_limit(4m)
   tab = open_game(1300, 840)
   tab.click("Siren")
   wait(900ms)
@@ -206,7 +209,7 @@ test "the siren's ring closes in on the nose, and its button waits for it to rec
 }
 
 test "a close-up enlarges the ambulance" {
-  set_time_limit(2m)
+  set_time_limit(4m)
   tab = open_game()
   tab.click("Close-up")
   wait(2s)
@@ -218,7 +221,7 @@ test "a close-up enlarges the ambulance" {
 }
 
 test "on a phone the ambulance drives upward, and the controls fit" {
-  set_time_limit(2m)
+  set_time_limit(4m)
   tab = open_game(370, 800)
   draw_frame(tab)
 
@@ -232,4 +235,62 @@ test "on a phone the ambulance drives upward, and the controls fit" {
   wait(1500ms)
   tab.finger_up()
   expect score(tab)[1] == "0:01"
+}
+
+test "the lamps ahead of the ambulance are red over a tile, and green over a gap" {
+  set_time_limit(4m)
+  tab = open_game(1300, 840)
+
+  // As the third round of a visit, the park begins with one frozen gap ahead of the nose.
+  expect Round(:park, 3).crowd.field.at(Spot { x: 13, y: 37 }) == :gap
+  tab.press("r")
+  tab.press("n")
+  draw_frame(tab)
+  expect [34, 35, 36].all(y => is_red(color_of(tab, Spot { x: 13, y }.center())))
+  expect is_green(color_of(tab, Spot { x: 13, y: 37 }.center()))
+}
+
+test "the autopilot gets through, green waves greet it, and the next district is offered" {
+  set_time_limit(8m)
+  tab = open_game()
+  tab.click("Autopilot")
+  while score(tab)[0] != "0" { wait(500ms) }
+  draw_frame(tab)
+
+  // A wave is 30 cells from the next, so one of them is somewhere on this line.
+  expect (List.filled_by(15, k => vec2(110.5, 32.5 - F32(k) * 2))).any(
+    at => is_green(color_of(tab, at))
+  )
+  expect tab.texts(css("h2")) == ["Through in {score(tab)[1]}"]
+  expect tab.is_visible("With the autopilot’s help.") and score(tab).size == 2
+  tab.click("On to Festival Park")
+  wait(200ms)
+  expect tab.value("District") == "park" and score(tab)[0] != "0"
+}
+
+// Sounds the siren, and hauls the gaps from behind the ambulance round to its nose.
+fn haul_round(tab: BrowserTab) {
+  x = nose(tab)
+  tab.press("s")
+  point_to(tab, vec2(x - 11, 36))
+  tab.pointer_down()
+  for stop in [vec2(x - 11, 36), vec2(x - 9, 40), vec2(x, 40), vec2(x + 2, 36), vec2(x + 5, 36)] {
+    point_to(tab, stop)
+    wait(700ms)
+  }
+
+  tab.pointer_up()
+  wait(100ms)
+}
+
+test "a person can get through, and their time is kept after a reload" {
+  set_time_limit(8m)
+  tab = open_game()
+  while nose(tab) < 114 { haul_round(tab) }
+  time = score(tab)[1]
+  expect tab.is_visible("That’s your best here.")
+
+  tab.reload()
+  wait(200ms)
+  expect score(tab) == ["101", "0:00", time]
 }

@@ -14,14 +14,14 @@ const seconds_before_siren: F32 = 8
 
 pub type Order = begin(District) | sound_siren | toggle_autopilot
 
-// `unattended` is the seconds since the page opened, until somebody does something. `parked` is the
-// seconds since the ambulance arrived.
+// `unattended` is the seconds since the page opened, until somebody does something. `was_helped`
+// says whether the autopilot has driven any of this round.
 pub type Game {
   pub readonly round: Round,
+  pub readonly was_helped: Bool = false,
   rounds_begun: Int = 1,
   autopilot: Autopilot? = none,
   unattended: F32? = 0,
-  parked: F32 = 0,
 }
 
 pub fn Game.new() -> Game { Game { round: Round(:market, 1) } }
@@ -40,7 +40,7 @@ pub fn Game.obey(edit self, order: Order) {
 fn Game.begin(edit self, district: District) {
   @rounds_begun += 1
   @round = Round(district, @rounds_begun)
-  @parked = 0
+  @was_helped = false
   if @is_on_autopilot() { @engage_autopilot() }
 }
 
@@ -55,11 +55,11 @@ pub fn Game.step(edit self, touch: Touch?, seconds: F32) {
   if (@unattended else 0) > seconds_before_autopilot { @engage_autopilot() }
 
   if @is_on_autopilot() and @round.clock > seconds_before_siren { @round.sound_siren() }
+  if @is_on_autopilot() and not @round.has_arrived() { @was_helped = true }
   guiding = @guiding_touch(touch, seconds)
   @round.step(guiding, seconds)
 
-  if @round.has_arrived() { @parked += seconds }
-  if @is_on_autopilot() and @parked > seconds_at_hospital { @begin(@round.district.next()) }
+  if @is_on_autopilot() and @round.parked > seconds_at_hospital { @begin(@round.district.next()) }
 }
 
 fn Game.guiding_touch(edit self, persons: Touch?, seconds: F32) -> Touch? {

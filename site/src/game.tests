@@ -50,3 +50,14 @@ test "starting over brings a different crowd, and resets the clock" {
   expect game.round.clock == 0
   expect game.round.crowd.field.gaps() != Game().round.crowd.field.gaps()
 }
+
+test "a round that the autopilot has driven counts as helped, and the next begins afresh" {
+  var game = Game()
+  game.obey(:toggle_autopilot)
+  game.hold(none, 1)
+  game.hold(press, 1)
+  expect game.was_helped
+  game.obey(:begin(:park))
+  game.hold(press, 1)
+  expect not game.was_helped
+}

@@ -10,13 +10,15 @@ import ./siren { Siren }
 const warm_up_seconds = 30
 
 // The ambulance moves a whole cell at a time, and its picture glides after it, to `shown_nose`.
-// `clock` is the seconds from the first press or siren until the ambulance arrives.
+// `clock` is the seconds from the first press or siren until the ambulance arrives, and `parked` is
+// the seconds since.
 pub type Round {
   pub readonly district: District,
   pub readonly crowd: Crowd,
   pub readonly hand: Hand = Hand {},
   pub readonly siren: Siren = Siren {},
   pub readonly clock: F32 = 0,
+  pub readonly parked: F32 = 0,
   pub readonly shown_nose: F32 = F32(field.start),
 }
 
@@ -40,7 +42,7 @@ pub fn Round.step(edit self, touch: Touch?, seconds: F32) {
   @hand.follow(touch, seconds)
   @siren.age += seconds
   has_begun = @clock > 0 or @hand.is_closed or not @siren.is_ready()
-  if has_begun and not @has_arrived() { @clock += seconds }
+  if @has_arrived() { @parked += seconds } else if has_begun { @clock += seconds }
   @crowd.jostle(seconds, gap => @hand.urge_at(gap.center()).plus(@siren.urge_at(gap.center())))
 
   // It waits for its picture, so that it doesn't dart across a hollow.

@@ -7,6 +7,7 @@ import ./art/scene
 import ./game { Game, Order }
 import ./hand { Touch }
 import ./lens { Zoom }
+import ./records
 import ./status { Status }
 
 const step_seconds = 1.0 / 60.0
@@ -69,7 +70,13 @@ pub fn play(canvas: HTMLCanvasElement) {
       unspent -= step_seconds
     }
 
-    @latest = Status.of(game)
+    publish(Status.of(game))
     scene.draw(canvas, game.round, lens)
   }
+}
+
+fn publish(now: Status) {
+  has_just_arrived = now.cells_to_go == 0 and @latest?.cells_to_go != 0
+  if has_just_arrived and not now.was_helped { records.enter(now.district, now.seconds) }
+  @latest = now
 }

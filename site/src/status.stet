@@ -16,12 +16,13 @@ pub table Advice | text: Str {
 pub data Status {
   district: District,
   cells_to_go: Int,
-  seconds: Int,
+  seconds: Size,
   tiles: Int,
   gaps: Int,
   siren_percent: Int,
   can_sound_siren: Bool,
   is_on_autopilot: Bool,
+  was_helped: Bool,
   advice: Advice,
 }
 
@@ -30,12 +31,13 @@ pub fn Status.of(game: Game) -> Status {
   Status {
     district: round.district,
     cells_to_go: finish - crowd.field.nose,
-    seconds: round.clock.floor().to_int_clamped(0, Int.max_value()),
+    seconds: round.clock.floor().to_int_clamped(0, 1_000_000),
     tiles: crowd.field.count(:tile),
     gaps: crowd.field.count(:gap),
     siren_percent: (round.siren.charge() * 100).to_int_clamped(0, 100),
     can_sound_siren: round.can_sound_siren(),
     is_on_autopilot: game.is_on_autopilot(),
+    was_helped: game.was_helped,
     advice: advice_for(game),
   }
 }

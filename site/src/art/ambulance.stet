@@ -5,6 +5,7 @@ import shading {
 import ../field { Field, ambulance_length, finish, lane_bottom, lane_middle, lane_top }
 import ../grid { Spot }
 import ../lens { Lens }
+import ../round { Round }
 import ./shapes { box, outline }
 
 const half_size = vec2(F32(ambulance_length), F32(lane_bottom - lane_top)) / 2
@@ -17,11 +18,11 @@ const beacon_x: F32 = 1.5
 
 pub data Ambulance { center: Vec2, time: F32 }
 
-pub fn Ambulance.new(nose: F32, time: F32) -> Ambulance {
-  Ambulance { center: vec2(nose - half_size.x, lane_middle), time }
+pub fn Ambulance.of(round: Round) -> Ambulance {
+  Ambulance { center: vec2(round.shown_nose - half_size.x, lane_middle), time: round.crowd.time }
 }
 
-pub fn Ambulance.quad(self) -> Quad { Quad.rectangle(@center, half_size * 2, 0) }
+pub fn Ambulance.quad(self) -> Quad { Quad.rectangle(@center, half_size * 2 + 2, 0) }
 
 pub fn Ambulance.color_at(self, point: Vec2, lens: Lens) -> Rgba {
   // It's the same on both sides, apart from its beacons.
@@ -32,7 +33,10 @@ pub fn Ambulance.color_at(self, point: Vec2, lens: Lens) -> Rgba {
   color = cab_color(at, cab, lens)
     .mix(cabin_color(at, cabin, lens), lens.cover(cabin))
     .mix(@beacon_color(point.y < @center.y), lens.cover(beacon))
-  color.with_alpha(lens.cover(min(cabin, cab)))
+
+  // A shadow sets it off from the brightest tiles.
+  edge = min(cabin, cab)
+  (color * lens.cover(edge)).with_alpha(max(lens.cover(edge), smoothstep(0.7, 0, edge) * 0.95))
 }
 
 fn cabin_color(at: Vec2, edge: F32, lens: Lens) -> Rgb {
@@ -62,7 +66,7 @@ pub fn Ambulance.light_at(self, point: Vec2) -> Rgb {
   ahead = point.x - @center.x - half_size.x
   headlights =
     smoothstep(-0.3, 0.5, ahead) * smoothstep(2.6 + max(ahead, 0) * 0.3, 0.5, away.y.abs())
-  beams * exp(away.length() * -0.2) + rgb(0.3, 0.36, 0.3) * (headlights * exp(ahead.abs() * -0.16))
+  beams * exp(away.length() * -0.2) + rgb(0.2, 0.4, 0.42) * (headlights * exp(ahead.abs() * -0.16))
 }
 
 // A dashed line from the ambulance to the bay where it will stop.
@@ -87,12 +91,9 @@ pub fn markers(field: Field) -> List<Marker> {
 
 pub fn Marker.quad(self) -> Quad { Quad.square(@center, 0.6) }
 
-// A clear cell has a green lamp in it, and a tile that's in the way has a white frame.
+// A clear cell has a green lamp in it, and a tile that's in the way has a red one.
 pub fn Marker.color_at(self, point: Vec2, lens: Lens) -> Rgba {
-  at = point - @center
-  if @is_clear {
-    return rgb(0.05, 2.2, 0.5).with_alpha(lens.cover(at.length() - 0.32))
-  }
-
-  gray(1.5).with_alpha(lens.cover(outline(box(at, vec2(0.45, 0.45), 0.15), 0.1)))
+  distance = (point - @center).length()
+  lamp = if @is_clear { rgb(0.05, 2.2, 0.5) } else { rgb(2, 0.03, 0.03) }
+  (lamp * lens.cover(distance - 0.27)).with_alpha(lens.cover(distance - 0.4))
 }

@@ -2,7 +2,7 @@
 import shading { Rgb, ln, rgb, saturate }
 
 // A tile that hasn't moved for this long is as frozen as one that never has.
-const freezing_seconds: F32 = 30
+const freezing_seconds: F32 = 45
 
 // This falls from 1, for a tile that has just moved, to 0. It goes by the logarithm of the age, so
 // that the last second and the last half minute both have room on the scale.
@@ -22,6 +22,6 @@ pub fn color(heat: F32) -> Rgb {
 fn between(low: F32, high: F32, heat: F32) -> F32 { saturate((heat - low) / (high - low)) }
 
 test "a tile dims as it cools" {
-  reds = [0, 0.5, 2, 8, 20, 30].map(age => color(of_age(F32(age))).r)
+  reds = [0, 0.5, 2, 8, 20, 45].map(age => color(of_age(F32(age))).r)
   expect reds.sorted().reversed() == reds and reds[0] > 2 and reds[5] < 0.1
 }

@@ -1,5 +1,6 @@
-// Shows where the crowd is being stirred.
-import shading { Quad, Rgb, Rgba, Vec2, fract, mix, rgb, smoothstep }
+// Shows where the crowd is being stirred, and greets the ambulance when it arrives.
+import shading { Quad, Rgb, Rgba, Vec2, fract, mix, rgb, smoothstep, vec2 }
+import ../field { finish, lane_middle }
 import ../hand { Hand, reach }
 import ../lens { Lens }
 import ../siren { Siren }
@@ -18,10 +19,10 @@ pub fn hand_color(hand: Hand, point: Vec2, time: F32, lens: Lens) -> Rgba {
   distance = (point - hand.at).length()
   rim = lens.cover(outline(distance - reach, mix(0.1, 0.2, hand.grip))) * mix(0.5, 1, hand.grip)
   ripple = fract(distance / 4 + time * 1.1)
-  ripples = smoothstep(0, 0.04, ripple) * smoothstep(0.4, 0, ripple)
-    * smoothstep(2, reach, distance) * lens.cover(distance - reach)
+  ripples = lens.cover(outline((ripple - 0.5) * 4, 0.08)) * smoothstep(2, reach, distance)
+    * lens.cover(distance - reach)
   tether = lens.cover(max(shapes.segment(point, hand.at, hand.goal) - 0.07, reach - distance))
-  mint.with_alpha((max(rim, tether) + ripples * hand.grip * 0.14) * hand.presence)
+  mint.with_alpha((max(rim, tether) + ripples * hand.grip * 0.45) * hand.presence)
 }
 
 pub fn siren_quad(wave: Siren) -> Quad {
@@ -37,4 +38,13 @@ pub fn siren_color(wave: Siren, point: Vec2, lens: Lens) -> Rgba {
   siren_blue.with_alpha(
     (crest + (if behind > 0 { echoes * 0.25 } else { 0 })) * wave.strength_at(point)
   )
+}
+
+// When the ambulance arrives, three green waves spread from its bay across the crowd.
+pub fn welcome_at(point: Vec2, parked: F32) -> Rgb {
+  passed = parked * 45 - (point - vec2(F32(finish) - 4, lane_middle)).length()
+  wave = fract(passed / 30)
+  is_passing = 0 < passed < 90
+  rgb(0.03, 1.1, 0.4)
+    * (if is_passing { smoothstep(0, 0.04, wave) * (1 - wave).powi(5) } else { 0 })
 }

@@ -5,7 +5,6 @@ import graphics { Frame, RenderPass }
 import shading { Quad, black, exp, rgb, vec2 }
 import ../field { lane_middle }
 import ../grid
-import ../hand { Hand }
 import ../lens { Lens }
 import ../round { Round }
 import ./ambulance { Ambulance }
@@ -30,15 +29,14 @@ pub fn draw(canvas: HTMLCanvasElement, round: Round, lens: Lens) {
 
   picture = frame.render_to_texture(width, height, ground.opaque(), (edit pass) => {
     pass.camera = lens.camera
-    vehicle = Ambulance(round.shown_nose, round.crowd.time)
-    draw_tiles(edit pass, crowd, round.hand, light, vehicle, lens)
+    draw_tiles(edit pass, round, crowd, light, lens)
     draw_scenery(edit pass, round, light, lens)
-    draw_ambulance(edit pass, round, vehicle, lens)
+    draw_ambulance(edit pass, round, lens)
     draw_rings(edit pass, round, lens)
   })
 
   frame.render_to_screen(black, (edit pass) => pass.fill(pixel => {
-    haze = light.color_at(lens.point_under(pixel.uv)) * 0.03
+    haze = light.color_at(lens.point_under(pixel.uv)) * 0.018
     (pixel.sample(picture, lens.unturn(pixel.uv)).rgb() + haze).map(expose)
   }))
 }
@@ -48,24 +46,26 @@ fn expose(light: F32) -> F32 { 1 - exp(light * -1.25) }
 
 fn draw_tiles(
   edit pass: RenderPass,
+  round: Round,
   crowd: gpu.Buffer<Tile>,
-  hand: Hand,
   light: Glow,
-  vehicle: Ambulance,
   lens: Lens,
 ) {
+  (hand, time, parked) = (round.hand, round.crowd.time, round.parked)
+  vehicle = Ambulance.of(round)
   quads.draw(
     edit pass,
     crowd,
     :alpha,
-    still => still.shivering(hand.urge_at(still.cell), vehicle.time).quad(),
+    still => still.shivering(hand.urge_at(still.cell), time).quad(),
     (at, still) => {
-      tile = still.shivering(hand.urge_at(still.cell), vehicle.time)
-      color = tile.color_at(at, light.thaw_at(tile.cell), vehicle.time, lens)
-      lit = color.rgb()
-        + light.color_at(tile.cell) * 0.25
-        + vehicle.light_at(at) * (color.rgb() * 1.5 + 0.35)
-      lit.with_alpha(color.a)
+      tile = still.shivering(hand.urge_at(still.cell), time)
+      own = tile.color_at(at, light.thaw_at(tile.cell), time, lens)
+
+      // A hot tile takes little of the lamps' light, which would bleach it.
+      lamps = vehicle.light_at(at) * (0.5 / (1 + own.r * 3))
+      shed = light.color_at(tile.cell) * 0.25 + rings.welcome_at(tile.cell, parked)
+      (own.rgb() + lamps + shed).with_alpha(own.a)
     },
   )
 }
@@ -85,8 +85,8 @@ fn draw_scenery(edit pass: RenderPass, round: Round, light: Glow, lens: Lens) {
   )
 }
 
-fn draw_ambulance(edit pass: RenderPass, round: Round, vehicle: Ambulance, lens: Lens) {
-  vehicles = gpu.Buffer.of([vehicle])
+fn draw_ambulance(edit pass: RenderPass, round: Round, lens: Lens) {
+  vehicles = gpu.Buffer.of([Ambulance.of(round)])
   lane = Quad.rectangle(vec2(F32(grid.width) / 2, lane_middle), vec2(F32(grid.width), 6), 0)
   quads.draw(
     edit pass,

@@ -11,6 +11,9 @@ import ./shapes
 
 const glow_radius: F32 = 4.5
 
+// A yellow glow would turn gray over the blue ice, so it's redder than the tiles are.
+const glow_color = rgb(2.6, 0.3, 0.22)
+
 // `age` is how many seconds ago it last moved. The GPU works out all that follows from that.
 pub data Tile { cell: Vec2, lag: Vec2, age: F32, grain: F32 }
 
@@ -43,8 +46,9 @@ pub fn Tile.color_at(self, at: Vec2, thaw: F32, time: F32, lens: Lens) -> Rgba {
   half_size = mix(0.48, 0.43, smoothstep(0, 0.6, warmth))
   edge = shapes.box(offset, vec2(half_size, half_size), mix(0.08, 0.36, warmth * warmth))
   bevel = smoothstep(-0.2, 0, edge) * -(offset.x + offset.y * 1.5)
+  rounding = 1 - smoothstep(-0.3, 0.05, edge) * warmth * 0.6
   surface = heat.color(warmth).mix(@ice(thaw, time), smoothstep(0.06, 0, warmth))
-  (surface * (0.88 + @grain * 0.24 + bevel * 0.6)).with_alpha(lens.cover(edge))
+  (surface * rounding * (0.88 + @grain * 0.24 + bevel * 0.6)).with_alpha(lens.cover(edge))
 }
 
 // A continent is dark along its shore and paler inland, where a tile glints now and then.
@@ -64,5 +68,5 @@ pub fn Tile.glow_quad(self) -> Quad {
 pub fn Tile.glow_at(self, at: Vec2) -> Rgba {
   warmth = heat.of_age(@age)
   share = smoothstep(glow_radius, 0, (at - @center()).length()) / 19
-  (heat.color(warmth) * (warmth * warmth)).with_alpha(smoothstep(0, 0.1, warmth)) * share
+  (glow_color * warmth.powi(3)).with_alpha(smoothstep(0, 0.1, warmth)) * share
 }
