@@ -2,7 +2,7 @@
 // happen.
 import random { Rng }
 import shading { Vec2, exp, vec2 }
-import ./field { Field }
+import ./field { Field, same_census }
 import ./grid { Heading, Spot, cell_count }
 
 // How many times a second some neighbor tries to hop into a gap that's left in peace.
@@ -34,6 +34,7 @@ pub type Crowd {
   pub readonly time: F32 = 0,
   rng: Rng,
 } where marks.size == cell_count
+  claim every method { same_census(@field, old @field) }
 
 pub fn Crowd.new(take field: Field, seed: Int) -> Crowd {
   marks = List.filled_by(cell_count, index => Mark { grain: shading.random(index) })
@@ -43,12 +44,18 @@ pub fn Crowd.new(take field: Field, seed: Int) -> Crowd {
 pub fn Crowd.jostle(edit self, seconds: F32, urge_at: fn(Spot) -> Urge) {
   @time += seconds
   for gap in @field.gaps() {
+    invariant same_census(@field, old @field)
+
     urge = urge_at(gap)
 
     // Adding a random fraction rounds the number of tries up or down fairly.
     tries = ((resting_rate + urge.vigor) * seconds + F32(@rng.float())).to_int_clamped(0, 100)
     var at = gap
-    for _ in 0..tries { at = @nudge(at, urge.pull) }
+    for _ in 0..tries {
+      invariant same_census(@field, old @field)
+
+      at = @nudge(at, urge.pull)
+    }
   }
 }
 

@@ -24,10 +24,7 @@ pub type Field { cells: List<Cell>, pub readonly limit: Limit, pub readonly nose
     (@cells[index] == :ambulance) == ambulance_at(@nose).has(Spot.at_index(index))
   }
   // The numbers of tiles and gaps never change, and nor does the limit.
-  claim every method {
-    @count(:tile) == old @count(:tile) and @count(:gap) == old @count(:gap)
-  }
-  claim every method { @limit == old @limit }
+  claim every method { same_census(self, old self) and @limit == old @limit }
 
 pub fn ambulance_at(nose: Nose) -> Block {
   Block { left: nose - ambulance_length, top: lane_top, right: nose, bottom: lane_bottom }
@@ -51,6 +48,11 @@ pub fn Field.at(self, spot: Spot) -> Cell {
 }
 
 pub fn Field.count(self, kind: Cell) -> Int { @cells.count(cell => cell == kind) }
+
+// Whether two fields have the same numbers of tiles and gaps.
+pub spec fn same_census(a: Field, b: Field) -> Bool {
+  a.count(:tile) == b.count(:tile) and a.count(:gap) == b.count(:gap)
+}
 
 pub fn Field.gaps(self) -> List<Spot> {
   var gaps = List<Spot>()
@@ -103,7 +105,7 @@ pub fn Field.hop(edit self, from: Spot, heading: Heading) -> Bool {
     crowding(old self, from) <= @limit and crowding(self, target) <= @limit
   }
 
-  // It trades places with a gap, and nothing else moves.
+  // It trades places with the gap next to it, and nothing else moves.
   claim if result { old @at(from) == :tile and old @at(target) == :gap }
   claim if result { @at(from) == :gap and @at(target) == :tile }
   claim every spot: Spot {
@@ -112,7 +114,7 @@ pub fn Field.hop(edit self, from: Spot, heading: Heading) -> Bool {
 
   claim @nose == old @nose
 
-  // No hop can jam the crowd for good, since the tile is free to hop straight back.
+  // A hop never traps the tile that makes it, which is free to hop straight back.
   claim every back: Heading {
     if result and target.toward(back) == from { @can_hop(target, back) }
   }

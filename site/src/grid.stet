@@ -26,7 +26,11 @@ pub fn Spot.is_on_grid(self) -> Bool { 0 <= @x < width and 0 <= @y < height }
 
 pub fn Spot.shifted(self, dx: Int, dy: Int) -> Spot { Spot { x: @x + dx, y: @y + dy } }
 
-pub fn Spot.toward(self, heading: Heading) -> Spot { @shifted(heading.dx, heading.dy) }
+pub fn Spot.toward(self, heading: Heading) -> Spot {
+  claim (result.x - @x).abs() + (result.y - @y).abs() == 1
+
+  @shifted(heading.dx, heading.dy)
+}
 
 pub fn Spot.center(self) -> Vec2 { vec2(F32(@x), F32(@y)) + 0.5 }
 

@@ -21,6 +21,8 @@ pub type Round {
   pub readonly parked: F32 = 0,
   pub readonly shown_nose: F32 = F32(field.start),
 }
+  // Whatever the player does, the numbers of tiles and gaps never change during a round.
+  claim every method { field.same_census(@crowd.field, old @crowd.field) }
 
 pub fn Round.new(district: District, seed: Int) -> Round {
   var crowd = Crowd(district.lay_out(seed), seed)
