@@ -67,6 +67,11 @@ html, body { height: 100%; overflow: hidden; }
   background: linear-gradient(to right, #fdeb98, #f19a36, #cb3369, #712284, #2f226a, #1f5470);
 }
 
+.help { background: #0d1326; }
+.examples { display: flex; justify-content: space-evenly; gap: 1rem; margin: 1rem 0; text-align: center; }
+.examples figure { margin: 0; }
+.examples svg { width: 7rem; margin: 0 auto 0.25rem; }
+
 @media (max-width: 1150px) {
   .word, .legend { display: none; }
 }

@@ -4,11 +4,12 @@ import icons { Icon }
 import widgets/shortcuts { Command }
 import widgets/tooltips
 import ./district { District }
+import ./help { Help }
 import ./records
 import ./session
 import ./status { Status, as_clock }
 
-type Control = siren | autopilot | close_up | restart | next
+type Control = siren | autopilot | close_up | restart | next | help
 
 const commands: List<Command<Control>> = [
   Command { id: :siren, label: "Sound the siren", keys: "s" },
@@ -16,6 +17,7 @@ const commands: List<Command<Control>> = [
   Command { id: :close_up, label: "Zoom in or out", keys: "z" },
   Command { id: :restart, label: "Start over", keys: "r" },
   Command { id: :next, label: "Go to the next district", keys: "n" },
+  Command { id: :help, label: "Show this help", keys: "?" },
 ]
 
 var listener = shortcuts.Listener()
@@ -28,6 +30,7 @@ fn use(control: Control) {
     :close_up => session.toggle_close_up()
     :restart => session.give(:begin(now.district))
     :next => session.give(:begin(now.district.next()))
+    :help => session.set_paused(true)
   }
 }
 
@@ -60,6 +63,11 @@ view Page() {
     <footer>
       if session.latest is some(now) { <Key now={now}/> }
     </footer>
+    if session.is_paused and session.latest is some(now) {
+      <Help limit={now.district.limit} on.close={session.set_paused(false)}>
+        <shortcuts.Sheet commands={commands}/>
+      </Help>
+    }
     <tooltips.Tooltips/>
   </main>
 }
@@ -112,6 +120,9 @@ view Controls(now: Status) {
     </IconButton>
     <IconButton label="Start over" data-tip-keys="R" on.click={use(:restart)}>
       <Icon name={icons.rotate_ccw}/>
+    </IconButton>
+    <IconButton label="How it works" data-tip-keys="?" on.click={use(:help)}>
+      <Icon name={icons.circle_question_mark}/>
     </IconButton>
   </div>
 }

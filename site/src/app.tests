@@ -294,3 +294,18 @@ test "a person can get through, and their time is kept after a reload" {
   wait(200ms)
   expect score(tab) == ["101", "0:00", time]
 }
+
+test "the help gives this district's limit, and the clock waits while it's open" {
+  set_time_limit(4m)
+  tab = open_game()
+  tab.press("n")
+  tab.press("s")
+  wait(1500ms)
+  tab.click("How it works")
+  expect tab.has_text(css("dialog"), "at most 5 of the 8 cells")
+  wait(3s)
+  tab.click("Back to the crowd")
+  expect score(tab)[1] == "0:01"
+  wait(1s)
+  expect score(tab)[1] == "0:02"
+}

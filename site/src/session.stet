@@ -15,6 +15,7 @@ const step_seconds = 1.0 / 60.0
 pub var has_gpu: Bool? = none
 pub var latest: Status? = none
 pub var is_close_up = false
+pub var is_paused = false
 var orders: List<Order> = []
 var pointer: Pointer? = none
 
@@ -22,6 +23,8 @@ var pointer: Pointer? = none
 data Pointer { uv: Vec2, is_pressed: Bool }
 
 pub fn give(order: Order) { @orders.push(order) }
+
+pub fn set_paused(is_paused: Bool) { @is_paused = is_paused }
 
 pub fn toggle_close_up() { @is_close_up = not @is_close_up }
 
@@ -64,6 +67,7 @@ pub fn play(canvas: HTMLCanvasElement) {
     lens = zoom.lens(pixels)
     touch = @pointer.map(it => Touch { at: lens.point_under(it.uv), is_pressed: it.is_pressed })
     for order in replace(edit @orders, []) { game.obey(order) }
+    if @is_paused { unspent = 0.0 }
     while unspent >= step_seconds {
       game.step(touch, F32(step_seconds))
       zoom.follow(game.round.shown_nose, @is_close_up, F32(step_seconds))
