@@ -51,11 +51,11 @@ view Page() {
         role="img"
         aria-label="An ambulance in a crowd of tiles, which glow where they have just moved."
         on.mount={await session.play(element)}
-        on.pointerdown={session.point(event, true)}
+        on.pointerdown={session.press(event)}
         on.pointermove={session.move_pointer(event)}
-        on.pointerup={session.point(event, false)}
-        on.pointerleave={session.lose_pointer()}
-        on.pointercancel={session.lose_pointer()}
+        on.pointerup={session.release(event)}
+        on.pointerleave={session.lose_pointer(event)}
+        on.pointercancel={session.lose_pointer(event)}
       ></canvas>
       if session.has_gpu == false { <p class="card notice">"This page needs WebGPU."</p> }
       if session.latest is some(now) and now.cells_to_go == 0 { <Arrival now={now}/> }

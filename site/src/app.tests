@@ -309,3 +309,15 @@ test "the help gives this district's limit, and the clock waits while it's open"
   wait(1s)
   expect score(tab)[1] == "0:02"
 }
+
+test "a second finger doesn't disturb the first one's hold" {
+  set_time_limit(4m)
+  tab = open_game(1300, 840)
+  (x, y) = pixel_of(tab, vec2(64, 10))
+  tab.finger_down(css("canvas"), x, y)
+  tab.finger_down(css("canvas"), 200, 600, finger: 2)
+  tab.finger_up(finger: 2)
+  wait(500ms)
+  draw_frame(tab)
+  expect color_of(tab, vec2(72, 10)).g > 190
+}

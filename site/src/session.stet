@@ -20,7 +20,7 @@ var orders: List<Order> = []
 var pointer: Pointer? = none
 
 // `uv` runs from (0, 0) to (1, 1) across the canvas.
-data Pointer { uv: Vec2, is_pressed: Bool }
+data Pointer { id: Int, uv: Vec2, is_pressed: Bool }
 
 pub fn give(order: Order) { @orders.push(order) }
 
@@ -28,14 +28,26 @@ pub fn set_paused(is_paused: Bool) { @is_paused = is_paused }
 
 pub fn toggle_close_up() { @is_close_up = not @is_close_up }
 
-pub fn point(event: PointerEvent, is_pressed: Bool) {
-  uv = vec2(F32(event.x / max(event.width, 1.0)), F32(event.y / max(event.height, 1.0)))
-  @pointer = Pointer { uv, is_pressed }
+// The other buttons open menus, after which their release is never reported.
+pub fn press(event: PointerEvent) { follow(event, event.button == 0) }
+
+pub fn move_pointer(event: PointerEvent) { follow(event, @pointer?.is_pressed == true) }
+
+pub fn release(event: PointerEvent) { follow(event, false) }
+
+pub fn lose_pointer(event: PointerEvent) {
+  if not is_second_finger(event) { @pointer = none }
 }
 
-pub fn move_pointer(event: PointerEvent) { point(event, @pointer?.is_pressed == true) }
+fn follow(event: PointerEvent, is_pressed: Bool) {
+  if is_second_finger(event) { return }
+  uv = vec2(F32(event.x / max(event.width, 1.0)), F32(event.y / max(event.height, 1.0)))
+  @pointer = Pointer { id: event.id, uv, is_pressed }
+}
 
-pub fn lose_pointer() { @pointer = none }
+fn is_second_finger(event: PointerEvent) -> Bool {
+  @pointer is some(held) and held.is_pressed and held.id != event.id
+}
 
 // A browser may take its GPU away, as after a long sleep, and then have none for a while.
 task find_gpu {
