@@ -91,6 +91,9 @@ test "the ambulance stands at the start, and its bay and the hospital at the far
   draw_frame(tab)
   expect is_red(color_of(tab, vec2(7, 36))) and is_white(color_of(tab, vec2(5.2, 36)))
   expect is_green(color_of(tab, vec2(109.5, 34))) and is_green(color_of(tab, vec2(123.5, 36)))
+
+  // The route is dashed, with a dash at the start of every third cell.
+  expect color_of(tab, vec2(69.5, 36)).g > color_of(tab, vec2(68.2, 36)).g + 40
 }
 
 // Pressing in one place finds too few gaps for a hollow, so this gathers them along the way.
@@ -185,6 +188,7 @@ test "stalls, trees, water and columns are drawn where their walls are" {
   draw_frame(tab)
   (tree, pond) = (color_of(tab, vec2(18, 14)), color_of(tab, vec2(59, 52)))
   expect tree.g > tree.r and tree.g > tree.b and pond.r < 60 and pond.b < 70
+  expect pond.b > color_of(tab, vec2(-0.5, 1)).b + 5 and color_of(tab, vec2(58.25, 52)).r > 90
   expect tab.has_text(css(".census"), "at most 5 neighbors")
 
   tab.type("District", "The Colonnade")
@@ -320,4 +324,15 @@ test "a second finger doesn't disturb the first one's hold" {
   wait(500ms)
   draw_frame(tab)
   expect color_of(tab, vec2(72, 10)).g > 190
+}
+
+test "a hand that trails after the pointer is tied to it by a line" {
+  set_time_limit(4m)
+  tab = open_game(1300, 840)
+  point_to(tab, vec2(40, 5.5))
+  tab.pointer_down()
+  wait(500ms)
+  point_to(tab, vec2(70, 5.5))
+  draw_frame(tab)
+  expect color_of(tab, vec2(60.5, 5.5)).g > 170 and color_of(tab, vec2(72.5, 5.5)).g < 170
 }

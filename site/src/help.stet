@@ -31,10 +31,22 @@ view Example(rows: [Str], children: view()) {
       for y, row in rows key y {
         for x, letter in row.bytes key x {
           if letter == '.' { continue }
-          <rect x={x * 10} y={y * 10} width="9" height="9" rx="2" fill={if letter == '*' { "#fbd873" } else { "#2a6a86" }}/>
+          <rect
+            x={x * 10}
+            y={y * 10}
+            width="9"
+            height="9"
+            rx="2"
+            fill={if letter == '*' { "#fbd873" } else { "#2a6a86" }}
+          />
         }
       }
-      <path d="M20.5 14.5h6m-2.5-2.5l2.5 2.5l-2.5 2.5" fill="none" stroke="white" stroke-width="0.8"/>
+      <path
+        d="M20.5 14.5h6m-2.5-2.5l2.5 2.5l-2.5 2.5"
+        fill="none"
+        stroke="white"
+        stroke-width="0.8"
+      />
     </svg>
     <figcaption>children()</figcaption>
   </figure>
