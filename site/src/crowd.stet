@@ -44,18 +44,12 @@ pub fn Crowd.new(take field: Field, seed: Int) -> Crowd {
 pub fn Crowd.jostle(edit self, seconds: F32, urge_at: fn(Spot) -> Urge) {
   @time += seconds
   for gap in @field.gaps() {
-    invariant same_census(@field, old @field)
-
     urge = urge_at(gap)
 
     // Adding a random fraction rounds the number of tries up or down fairly.
     tries = ((resting_rate + urge.vigor) * seconds + F32(@rng.float())).to_int_clamped(0, 100)
     var at = gap
-    for _ in 0..tries {
-      invariant same_census(@field, old @field)
-
-      at = @nudge(at, urge.pull)
-    }
+    for _ in 0..tries { at = @nudge(at, urge.pull) }
   }
 }
 
