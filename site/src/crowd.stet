@@ -35,6 +35,7 @@ pub type Crowd {
   rng: Rng,
 } where marks.size == cell_count
   claim every method { same_census(@field, old @field) }
+  claim every method { @field.follows(old @field) }
 
 pub fn Crowd.new(take field: Field, seed: Int) -> Crowd {
   marks = List.filled_by(cell_count, index => Mark { grain: shading.random(index) })

@@ -36,3 +36,13 @@ test "with no pull, every heading is as likely as the others" (heading: Heading)
   chosen = List.filled_by(100, k => choose_heading((F32(k) + 0.5) / 100, Vec2.zero()))
   expect chosen.count(it => it == heading) == 25
 }
+
+// The tile between these two gaps has room where it stands, but would have none where it lands.
+test "no pull, however hard, makes a tile hop into a crowded gap" {
+  (heading, strength) = (each(Heading.all), each(0, 0.97, 1, 5))
+  gaps = [Spot { x: 60, y: 10 }, Spot { x: 62, y: 10 }]
+  var crowd = Crowd(Field(6, Set(), Set.of(gaps)), 1)
+  pull = vec2(F32(heading.dx), F32(heading.dy)) * F32(strength)
+  crowd.jostle(1, _ => Urge { vigor: 600, pull })
+  expect crowd.field.gaps() == gaps and crowd.marks.all(mark => mark.moved_at == long_ago)
+}

@@ -1,6 +1,7 @@
-// The rules of the crowd. Other modules can change a Field only by `hop` and `advance`, so these
-// rules hold whatever the pointer or anything else asks for.
+// The rules of the crowd. Any code that changes a Field has to prove that it made one of the moves
+// in moves.stet, so these rules hold whatever the pointer or anything else asks for.
 import ./grid { Block, Heading, Spot, cell_count }
+import ./moves { Snapshot }
 
 pub type Cell = gap | tile | wall | ambulance
 
@@ -17,8 +18,17 @@ pub const finish = 114
 // The column just ahead of the ambulance.
 pub type Nose = Int where start <= it <= finish
 
-pub type Field { cells: List<Cell>, pub readonly limit: Limit, pub readonly nose: Nose }
-  where cells.size == cell_count
+// `history` is every arrangement that the cells have had. It's only for proofs, and is never
+// stored.
+pub type Field {
+  cells: List<Cell>,
+  pub readonly limit: Limit,
+  pub readonly nose: Nose,
+  history: ProofOnly<List<Snapshot>>,
+} where cells.size == cell_count
+  // The cells came to be as they are by lawful hops and advances, and in no other way.
+  claim @history.last() == Snapshot { cells: @cells }
+  claim moves.is_lawful(@history, @limit)
   // The ambulance is one whole block, and nothing else shares its cells.
   claim every index in 0..cell_count {
     (@cells[index] == :ambulance) == ambulance_at(@nose).has(Spot.at_index(index))
@@ -33,7 +43,7 @@ pub fn ambulance_at(nose: Nose) -> Block {
 // The ambulance stands at the start, and tiles fill every cell that's left.
 pub fn Field.new(limit: Limit, walls: Set<Spot>, gaps: Set<Spot>) -> Field {
   cells = List.filled_by(cell_count, index => first_cell(Spot.at_index(index), walls, gaps))
-  Field { cells, limit, nose: start }
+  Field { cells, limit, nose: start, history: proof_only([Snapshot { cells }]) }
 }
 
 fn first_cell(spot: Spot, walls: Set<Spot>, gaps: Set<Spot>) -> Cell {
@@ -52,6 +62,13 @@ pub fn Field.count(self, kind: Cell) -> Int { @cells.count(cell => cell == kind)
 // Whether two fields have the same numbers of tiles and gaps.
 pub spec fn same_census(a: Field, b: Field) -> Bool {
   a.count(:tile) == b.count(:tile) and a.count(:gap) == b.count(:gap)
+}
+
+// Whether nothing but lawful moves, under the same limit, led from an earlier field to this one.
+pub spec fn Field.follows(self, earlier: Field) -> Bool {
+  @limit == earlier.limit
+    and @history.size >= earlier.history.size
+    and every k, snapshot in earlier.history { @history[k] == snapshot }
 }
 
 pub fn Field.gaps(self) -> List<Spot> {
@@ -129,6 +146,9 @@ pub fn Field.hop(edit self, from: Spot, heading: Heading) -> Bool {
 
   if not @can_hop(from, heading) { return false }
   @cells.swap(from.index(), from.toward(heading).index())
+  spec now = Snapshot { cells: @cells }
+  proof moves.hop_is_move(Snapshot { cells: old @cells }, now, @limit, from, target)
+  @history = proof_only(@history + [now])
   true
 }
 
@@ -166,5 +186,6 @@ pub fn Field.advance(edit self) -> Bool {
   }
 
   @nose += 1
+  @history = proof_only(@history + [Snapshot { cells: @cells }])
   true
 }

@@ -23,12 +23,18 @@ pub type Game {
   autopilot: Autopilot? = none,
   unattended: F32? = 0,
 }
+  // Until another round begins, the rules hold for the autopilot as they do for a person.
+  claim every method {
+    @rounds_begun > old @rounds_begun or @round.follows(old @round)
+  }
 
 pub fn Game.new() -> Game { Game { round: Round(:market, 1) } }
 
 pub fn Game.is_on_autopilot(self) -> Bool { @autopilot is not none }
 
 pub fn Game.obey(edit self, order: Order) {
+  claim order is :begin(_) or @round.follows(old @round)
+
   @unattended = none
   match order {
     :begin(district) => @begin(district)
@@ -50,6 +56,9 @@ fn Game.engage_autopilot(edit self) {
 
 // A press takes over from the autopilot.
 pub fn Game.step(edit self, touch: Touch?, seconds: F32) {
+  // Only the autopilot leaves a round without being told to.
+  claim @is_on_autopilot() or @round.follows(old @round)
+
   if touch?.is_pressed == true { (@autopilot, @unattended) = (none, none) }
   if edit @unattended is some(waited) { waited += seconds }
   if (@unattended else 0) > seconds_before_autopilot { @engage_autopilot() }

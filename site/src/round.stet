@@ -23,11 +23,21 @@ pub type Round {
 }
   // Whatever the player does, the numbers of tiles and gaps never change during a round.
   claim every method { field.same_census(@crowd.field, old @crowd.field) }
+  // Every hop obeys the limit at both ends, even under the pointer, and the ambulance advances only
+  // into empty cells. Nothing else moves anything.
+  claim every method { @crowd.field.follows(old @crowd.field) }
 
 pub fn Round.new(district: District, seed: Int) -> Round {
   var crowd = Crowd(district.lay_out(seed), seed)
   for _ in 0..warm_up_seconds * 8 { crowd.jostle(0.125, _ => Urge {}) }
   Round { district, crowd }
+}
+
+// Whether this is the same round as an earlier one, and has kept to the rules since.
+pub spec fn Round.follows(self, earlier: Round) -> Bool {
+  @district == earlier.district
+    and field.same_census(@crowd.field, earlier.crowd.field)
+    and @crowd.field.follows(earlier.crowd.field)
 }
 
 pub fn Round.has_arrived(self) -> Bool { @crowd.field.has_arrived() }
