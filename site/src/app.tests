@@ -142,6 +142,26 @@ test "the first screen gives the score, the census and what to do" {
   expect advice(tab) == "Press on a glowing pocket, and drag it to the ambulance’s nose."
 }
 
+test "every district shows its own census, and its limit both there and in the help" {
+  set_time_limit(4m)
+  tab = open_game()
+  districts = [
+    ("Festival Park", "7,569 tiles · 935 gaps", 5),
+    ("Three Bridges", "7,853 tiles · 267 gaps", 6),
+    ("The Colonnade", "7,916 tiles · 860 gaps", 5),
+    ("Cooling Glass", "8,793 tiles · 207 gaps", 6),
+    ("Night Market", "8,474 tiles · 334 gaps", 6),
+  ]
+  for (title, census, limit) in districts {
+    tab.type("District", title)
+    wait(200ms)
+    expect tab.texts(css(".census")) == ["{census} · at most {limit} neighbors"]
+    tab.click("How it works")
+    expect tab.has_text(css("dialog"), "at most {limit} of the 8 cells")
+    tab.click("Back to the crowd")
+  }
+}
+
 test "gaps that are dragged to the nose move the ambulance, and the census stays the same" {
   set_time_limit(4m)
   tab = open_game(1300, 840)

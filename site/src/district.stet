@@ -13,6 +13,9 @@ pub table District | title: Str      | limit: Limit | gaps_in_a_thousand: Int {
   glass            | "Cooling Glass" | 6            | 23
 }
 
+// Under 7, a lone gap could travel.
+claim every district: District { district.limit is 5 | 6 }
+
 pub fn District.next(self) -> District { District.all[(Int(self) + 1) % District.all.size] }
 
 pub type Kind = hospital | stall | tree | water | column
@@ -72,6 +75,8 @@ fn columns() -> List<Fixture> {
 
 // Scatters the district's gaps at random.
 pub fn District.lay_out(self, seed: Int) -> Field {
+  claim result.limit == @limit
+
   fixtures = @fixtures()
   var walls = Set<Spot>(), open = List<Spot>()
   for index in 0..cell_count {

@@ -42,6 +42,8 @@ pub fn ambulance_at(nose: Nose) -> Block {
 
 // The ambulance stands at the start, and tiles fill every cell that's left.
 pub fn Field.new(limit: Limit, walls: Set<Spot>, gaps: Set<Spot>) -> Field {
+  claim result.limit == limit and result.nose == start
+
   cells = List.filled_by(cell_count, index => first_cell(Spot.at_index(index), walls, gaps))
   Field { cells, limit, nose: start, history: proof_only([Snapshot { cells }]) }
 }

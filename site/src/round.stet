@@ -21,6 +21,8 @@ pub type Round {
   pub readonly parked: F32 = 0,
   pub readonly shown_nose: F32 = F32(field.start),
 }
+  // The page shows the district's limit, so that has to be the one that the tiles obey.
+  claim @crowd.field.limit == @district.limit
   // Whatever the player does, the numbers of tiles and gaps never change during a round.
   claim every method { field.same_census(@crowd.field, old @crowd.field) }
   // Every hop obeys the limit at both ends, even under the pointer, and the ambulance advances only

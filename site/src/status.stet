@@ -27,6 +27,12 @@ pub data Status {
 }
 
 pub fn Status.of(game: Game) -> Status {
+  // The figures are those of the field that's being played.
+  spec played = game.round.crowd.field
+  claim result.district == game.round.district and result.district.limit == played.limit
+  claim result.tiles == played.count(:tile) and result.gaps == played.count(:gap)
+  claim (result.cells_to_go == 0) == played.has_arrived()
+
   (round, crowd) = (game.round, game.round.crowd)
   Status {
     district: round.district,
