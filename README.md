@@ -5,7 +5,8 @@ An ambulance has to cross a crowd of tiles that's almost solid. A tile can hop i
 - Bring gaps to the nose until its four lamps are green. The gaps that the ambulance drives into come out behind it, and can be hauled round again.
 - The **siren** (S) sweeps far pockets toward the nose, once in 20 seconds.
 - There are five districts, with different walls, densities and limits. The browser keeps your best time for each, unless the autopilot helped.
-- The **autopilot** (A) plays with the same hand and siren as you. It starts by itself if you do nothing for ten seconds, and a press takes over.
+- The **autopilot** (A) plays with the same hand and siren as you. A press on the crowd takes over from it. While it's on, it goes to the next district six seconds after it arrives.
+- The autopilot also starts by itself, once, ten seconds after the page opens. It doesn't if by then you've pressed on the crowd, sounded the siren, started over, changed district or switched it on yourself. Pointing and zooming don't put it off, and the ten seconds wait while the help is open.
 - Z zooms in, R starts over, N goes to the next district, and ? pauses and explains.
 
 It's written in Stet, and needs a browser that has WebGPU.

@@ -292,6 +292,35 @@ test "the autopilot gets through, green waves greet it, and the next district is
   expect tab.value("District") == "park" and score(tab)[0] != "0"
 }
 
+fn is_on(tab: BrowserTab, button: Str) -> Bool { tab.attribute(button, "aria-pressed") == "true" }
+
+test "the autopilot's ten seconds go on while you point and zoom, but wait for the help" {
+  set_time_limit(4m)
+  tab = open_game()
+  wait(5s)
+  point_to(tab, vec2(60, 10))
+  tab.press("z")
+  tab.press("?")
+  wait(12s)
+  tab.click("Back to the crowd")
+  point_to(tab, vec2(70, 10))
+  wait(4s)
+  expect is_on(tab, "Close-up") and not is_on(tab, "Autopilot")
+  wait(2s)
+  expect is_on(tab, "Autopilot")
+}
+
+test "after starting over, the autopilot waits to be asked" {
+  set_time_limit(4m)
+  tab = open_game()
+  tab.press("r")
+  wait(25s)
+  expect not is_on(tab, "Autopilot")
+  tab.press("a")
+  wait(200ms)
+  expect is_on(tab, "Autopilot")
+}
+
 // Sounds the siren, and hauls the gaps from behind the ambulance round to its nose.
 fn haul_round(tab: BrowserTab) {
   x = nose(tab)

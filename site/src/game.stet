@@ -4,8 +4,8 @@ import ./district { District }
 import ./hand { Touch }
 import ./round { Round }
 
-// The autopilot starts by itself if nobody has done anything by this time, and it moves on to the
-// next district this long after it arrives.
+// The autopilot starts by itself if nobody has pressed or given an order by this time, and it moves
+// on to the next district this long after it arrives.
 const seconds_before_autopilot: F32 = 10
 const seconds_at_hospital: F32 = 6
 
@@ -14,7 +14,7 @@ const seconds_before_siren: F32 = 8
 
 pub type Order = begin(District) | sound_siren | toggle_autopilot
 
-// `unattended` is the seconds since the page opened, until somebody does something. `was_helped`
+// `unattended` is the seconds since the page opened, until the first press or order. `was_helped`
 // says whether the autopilot has driven any of this round.
 pub type Game {
   pub readonly round: Round,
@@ -27,6 +27,10 @@ pub type Game {
   claim every method {
     @rounds_begun > old @rounds_begun or @round.follows(old @round)
   }
+  // Once the wait for the autopilot is over, it never begins again.
+  claim every method {
+    if old @unattended is none { @unattended is none }
+  }
 
 pub fn Game.new() -> Game { Game { round: Round(:market, 1) } }
 
@@ -34,6 +38,8 @@ pub fn Game.is_on_autopilot(self) -> Bool { @autopilot is not none }
 
 pub fn Game.obey(edit self, order: Order) {
   claim order is :begin(_) or @round.follows(old @round)
+  claim @unattended is none
+  claim (@is_on_autopilot() != old @is_on_autopilot()) == (order is :toggle_autopilot)
 
   @unattended = none
   match order {
@@ -58,6 +64,10 @@ fn Game.engage_autopilot(edit self) {
 pub fn Game.step(edit self, touch: Touch?, seconds: F32) {
   // Only the autopilot leaves a round without being told to.
   claim @is_on_autopilot() or @round.follows(old @round)
+
+  // It never takes the crowd from somebody who has pressed or given an order.
+  claim if touch?.is_pressed == true { not @is_on_autopilot() and @unattended is none }
+  claim if old @unattended is none and not old @is_on_autopilot() { not @is_on_autopilot() }
 
   if touch?.is_pressed == true { (@autopilot, @unattended) = (none, none) }
   if edit @unattended is some(waited) { waited += seconds }

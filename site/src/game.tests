@@ -24,6 +24,15 @@ test "the autopilot starts after ten seconds, and a press takes over for good" {
   expect not game.is_on_autopilot()
 }
 
+test "after any order, the autopilot no longer starts by itself" {
+  orders: List<Order> =
+    each([:begin(:market)], [:sound_siren], [:toggle_autopilot, :toggle_autopilot])
+  var game = Game()
+  for order in orders { game.obey(order) }
+  game.hold(none, 25)
+  expect not game.is_on_autopilot() and not game.was_helped
+}
+
 test "the autopilot goes on to the next district" {
   set_time_limit(2m)
   var game = Game()
