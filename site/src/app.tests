@@ -321,6 +321,28 @@ test "after starting over, the autopilot waits to be asked" {
   expect is_on(tab, "Autopilot")
 }
 
+test "a click that begins and ends between two frames takes over from the autopilot" {
+  set_time_limit(4m)
+  tab = open_game()
+  tab.press("a")
+  point_to(tab, vec2(60, 10))
+  wait(200ms)
+  expect is_on(tab, "Autopilot")
+  tab.pointer_down()
+  tab.pointer_up()
+  wait(200ms)
+  expect not is_on(tab, "Autopilot")
+}
+
+test "a tap that begins and ends between two frames keeps the autopilot from starting" {
+  set_time_limit(4m)
+  tab = open_game()
+  tab.finger_down(css("canvas"), 300, 100)
+  tab.finger_up()
+  wait(12s)
+  expect not is_on(tab, "Autopilot")
+}
+
 // Sounds the siren, and hauls the gaps from behind the ambulance round to its nose.
 fn haul_round(tab: BrowserTab) {
   x = nose(tab)

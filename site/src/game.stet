@@ -12,7 +12,7 @@ const seconds_at_hospital: F32 = 6
 // The autopilot shows what the hand can do before it turns to the siren.
 const seconds_before_siren: F32 = 8
 
-pub type Order = begin(District) | sound_siren | toggle_autopilot
+pub type Order = begin(District) | sound_siren | toggle_autopilot | take_over
 
 // `unattended` is the seconds since the page opened, until the first press or order. `was_helped`
 // says whether the autopilot has driven any of this round.
@@ -39,13 +39,18 @@ pub fn Game.is_on_autopilot(self) -> Bool { @autopilot is not none }
 pub fn Game.obey(edit self, order: Order) {
   claim order is :begin(_) or @round.follows(old @round)
   claim @unattended is none
-  claim (@is_on_autopilot() != old @is_on_autopilot()) == (order is :toggle_autopilot)
+  claim @is_on_autopilot() == match order {
+    :toggle_autopilot => not old @is_on_autopilot()
+    :take_over => false
+    else => old @is_on_autopilot()
+  }
 
   @unattended = none
   match order {
     :begin(district) => @begin(district)
     :sound_siren => @round.sound_siren()
     :toggle_autopilot => if @is_on_autopilot() { @autopilot = none } else { @engage_autopilot() }
+    :take_over => @autopilot = none
   }
 }
 

@@ -26,7 +26,7 @@ test "the autopilot starts after ten seconds, and a press takes over for good" {
 
 test "after any order, the autopilot no longer starts by itself" {
   orders: List<Order> =
-    each([:begin(:market)], [:sound_siren], [:toggle_autopilot, :toggle_autopilot])
+    each([:begin(:market)], [:sound_siren], [:take_over], [:toggle_autopilot, :toggle_autopilot])
   var game = Game()
   for order in orders { game.obey(order) }
   game.hold(none, 25)
