@@ -370,6 +370,21 @@ test "a person can get through, and their time is kept after a reload" {
   expect score(tab) == ["101", "0:00", time]
 }
 
+test "each district shows its own best time, or none" {
+  set_time_limit(4m)
+  tab = open_game()
+  tab.store(:local, "best-times", `{"by_district":{"park":65,"market":130}}`)
+  tab.reload()
+  wait(200ms)
+  expect score(tab)[2] == "2:10"
+  tab.press("n")
+  wait(200ms)
+  expect score(tab)[2] == "1:05"
+  tab.press("n")
+  wait(200ms)
+  expect score(tab).size == 2
+}
+
 test "the help gives this district's limit, and the clock waits while it's open" {
   set_time_limit(4m)
   tab = open_game()

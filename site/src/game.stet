@@ -31,6 +31,12 @@ pub type Game {
   claim every method {
     if old @unattended is none { @unattended is none }
   }
+  // Once the autopilot has steered, the round counts as helped until another begins.
+  claim every pub method {
+    if old @was_helped or Autopilot.steer called {
+      @was_helped or @rounds_begun > old @rounds_begun
+    }
+  }
 
 pub fn Game.new() -> Game { Game { round: Round(:market, 1) } }
 
@@ -73,6 +79,9 @@ pub fn Game.step(edit self, touch: Touch?, seconds: F32) {
   // It never takes the crowd from somebody who has pressed or given an order.
   claim if touch?.is_pressed == true { not @is_on_autopilot() and @unattended is none }
   claim if old @unattended is none and not old @is_on_autopilot() { not @is_on_autopilot() }
+
+  // A person's own driving never counts as help.
+  claim @is_on_autopilot() or @was_helped == old @was_helped
 
   if touch?.is_pressed == true { (@autopilot, @unattended) = (none, none) }
   if edit @unattended is some(waited) { waited += seconds }

@@ -2,6 +2,7 @@
 import json { Json }
 import storage
 import ./district { District }
+import ./status { Status }
 
 // The times are in seconds, under each district's name.
 data BestTimes { by_district: Map<Text, Size> = Map() }
@@ -11,9 +12,20 @@ live saved = storage.slot("best-times", BestTimes {})
 
 pub fn best(district: District) -> Int? { @saved.value.by_district.get(district.name) }
 
-pub fn enter(district: District, seconds: Size) { @saved.change(it => it.enter(district, seconds)) }
+pub fn enter(crossing: Status) {
+  // Only a finished crossing counts, and not one that the autopilot helped with.
+  proved require crossing.cells_to_go == 0 and not crossing.was_helped
+
+  @saved.change(it => it.enter(crossing.district, crossing.seconds))
+}
 
 fn BestTimes.enter(edit self, district: District, seconds: Size) {
+  spec earlier = old @by_district
+  claim @by_district.get(district.name) == min(earlier.get(district.name) else seconds, seconds)
+  claim every name: Text {
+    name == district.name or @by_district.get(name) == earlier.get(name)
+  }
+
   edit fastest = @by_district.get_or_insert(district.name, seconds)
   fastest = min(fastest, seconds)
 }

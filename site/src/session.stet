@@ -98,6 +98,6 @@ pub fn play(canvas: HTMLCanvasElement) {
 
 fn publish(now: Status) {
   has_just_arrived = now.cells_to_go == 0 and @latest?.cells_to_go != 0
-  if has_just_arrived and not now.was_helped { records.enter(now.district, now.seconds) }
+  if has_just_arrived and not now.was_helped { records.enter(now) }
   @latest = now
 }

@@ -32,6 +32,7 @@ pub fn Status.of(game: Game) -> Status {
   claim result.district == game.round.district and result.district.limit == played.limit
   claim result.tiles == played.count(:tile) and result.gaps == played.count(:gap)
   claim (result.cells_to_go == 0) == played.has_arrived()
+  claim result.was_helped == game.was_helped
 
   (round, crowd) = (game.round, game.round.crowd)
   Status {
