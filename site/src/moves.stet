@@ -62,3 +62,18 @@ pub proof fn hop_is_move(was: Snapshot, now: Snapshot, limit: Int, from: Spot, t
 
   claim is_move(was, now, limit)
 }
+
+// What the page promises about any move, which would catch a definition above that's too loose.
+pub proof fn moves_do_no_harm(was: Snapshot, now: Snapshot, limit: Int, spot: Spot) {
+  require is_move(was, now, limit) and limit <= 6
+
+  spec held = was.at(spot.x, spot.y)
+  spec holds = now.at(spot.x, spot.y)
+
+  // A lone gap is frozen, and so is a tile that's hemmed in.
+  claim if was.crowding(spot) == 8 { (holds == :tile) == (held == :tile) }
+
+  // Nobody is run over, and no wall comes or goes.
+  claim not (held == :tile and holds == :ambulance)
+  claim (holds == :wall) == (held == :wall)
+}
