@@ -36,6 +36,16 @@ pub type Crowd {
 } where marks.size == cell_count
   claim every method { same_census(@field, old @field) }
   claim every method { @field.follows(old @field) }
+  // A tile that has just come to a cell is marked with the time, which gives it its color.
+  claim every method { are_arrivals_marked(self, old @field) }
+
+spec fn are_arrivals_marked(crowd: Crowd, earlier: Field) -> Bool {
+  every spot: Spot {
+    if crowd.field.at(spot) == :tile and earlier.at(spot) != :tile {
+      identical(crowd.marks[spot.index()].moved_at, crowd.time)
+    }
+  }
+}
 
 pub fn Crowd.new(take field: Field, seed: Int) -> Crowd {
   marks = List.filled_by(cell_count, index => Mark { grain: shading.random(index) })
@@ -56,6 +66,13 @@ pub fn Crowd.jostle(edit self, seconds: F32, urge_at: fn(Spot) -> Urge) {
 
 // Asks one neighbor to hop into the gap, and returns where the gap is afterward.
 fn Crowd.nudge(edit self, gap: Spot, pull: Vec2) -> Spot {
+  // A tile that stays where it is keeps its mark.
+  claim every spot: Spot {
+    if (old @field).at(spot) == :tile {
+      identical(@marks[spot.index()], (old @marks)[spot.index()])
+    }
+  }
+
   heading = choose_heading(F32(@rng.float()), pull)
   from = gap.toward(heading)
   if not @field.hop(from, heading.opposite()) { return gap }

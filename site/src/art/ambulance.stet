@@ -82,6 +82,12 @@ pub fn Ambulance.route_at(self, point: Vec2, lens: Lens) -> F32 {
 pub data Marker { center: Vec2, is_clear: Bool }
 
 pub fn markers(field: Field) -> List<Marker> {
+  // There's a lamp for each cell ahead, and it's green just if that cell is empty.
+  claim result.size == if field.has_arrived() { 0 } else { 4 }
+  claim every row, lamp in result {
+    lamp.is_clear == (field.at(Spot { x: field.nose, y: lane_top + row }) == :gap)
+  }
+
   if field.has_arrived() { return [] }
   List.filled_by(lane_bottom - lane_top, row => {
     spot = Spot { x: field.nose, y: lane_top + row }
