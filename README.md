@@ -18,17 +18,25 @@ It's written in Stet, and needs a browser that has WebGPU.
 ## Its rules
 The brief leaves the limit open. Here a tile's neighbors are the eight cells around it, and walls, the edge and the ambulance count as much as tiles do. The limit is 6 or 5, by district.
 
-These are **proved**:
-- The numbers of tiles and gaps never change during a round, whatever the player does.
-- A hop moves one tile into the gap beside it, and moves nothing else. The tile is within the limit both where it starts and where it lands. A hop that meets those terms is never refused, and the tile is then free to hop straight back.
-- The ambulance is always one whole block. When it's asked to advance, it moves one cell if all four cells ahead are empty and it hasn't yet arrived, and otherwise nothing changes. It never runs over a tile or a wall, or pushes one aside.
+| Proved | Where the proof stops |
+|-|-|
+| The numbers of tiles and gaps never change during a round, whatever the player does. | The numbers that a district starts with, and the function that counts them, are only tested. |
+| During a round, the field changes only by hops and advances, even under the pointer, the siren or the autopilot. In a hop, one tile moves into the gap beside it, and is within the limit where it starts and where it lands. In an advance, the ambulance moves one cell, into cells that were all empty. | A crowd that never moved would keep this rule. That hops and advances are ever tried is only tested. |
+| No tile hops into a lone gap, nobody is run over, and no wall moves. The ambulance is always one whole block. | That the walls stand where the scenery is drawn is only tested. |
+| A hop that's tried and is within the limit is never refused, and the tile is then free to hop straight back. When the ambulance is asked to advance, it does so if all four cells ahead are empty and it hasn't yet arrived. | Which hops are tried, and when the ambulance is asked, are only tested. |
+| A round's tiles obey its district's limit, which is 5 or 6. The page is given that district, and that field's numbers of tiles and gaps. | Printing them is only tested, for every district, in the footer and the help. |
+| A tile that hops is marked with the time, and the hop changes no other tile's mark. Until the ambulance arrives it has four lamps, and each is set to clear just if its cell is empty. | Turning marks and lamps into colors is only tested. |
+| Once the game has been given a press or an order, the autopilot never starts by itself. A press always stops it. While it's off, the game never leaves a round unless it's told to. | The ten seconds, and how the page passes on presses and keys, are only tested. |
+| A round that the autopilot has steered counts as helped, and a person's own driving never makes it so. Only a finished round that wasn't helped can be entered as a best time. Entering one keeps the faster time, and leaves the other districts alone. | The clock, and that a time is entered, saved and shown, are only tested. |
 
-A field's cells are private to field.stet, where only `hop` and `advance` change them. So the pointer, the siren and the autopilot can only choose which hops to try.
+moves.stet defines a hop and an advance, apart from the code that makes them. A field has a history, which only proofs see, and each entry has to be one such move from the last. A round can only add to that history, so a new way to move a tile has to be proved lawful too.
 
-These are **only tested**:
-- That the hand and the siren steer gaps, that part of the crowd stays frozen, and that the ambulance is asked to advance.
+The proofs are about calls that return, and nothing proves that the page never panics. The few indexes and sums that the compiler can't prove safe are **checked at run time**. None of the rules above is left to such a check.
+
+These are also **only tested**:
+- That the hand and the siren steer gaps, that the siren takes 20 seconds to recharge, and that part of the crowd stays frozen.
 - That the districts can be crossed. The autopilot crosses each from two random layouts, and nothing proves that every layout can be.
-- The clock, the best times and the page's text.
+- The page's text and controls.
 - The picture. Tests look at pixels of the tiles, gaps, ambulance, lamps, route, rings and scenery. None checks the sliding and shivering of tiles, the glow or the beacons, and it has only been seen on a software GPU.
 
 ## The code
@@ -36,7 +44,7 @@ It's all in site/src. Read it in this order.
 
 | Files | What they have |
 |-|-|
-| grid, field | The rules, in whole numbers, with their claims |
+| grid, moves, field | The rules, in whole numbers, with their claims |
 | crowd, hand, siren | Which hops are tried, and when each tile last moved |
 | district, round, autopilot, game | The layouts, one crossing, and one round after another |
 | lens, art/ | The camera and the shaders, beginning at art/scene.stet |
