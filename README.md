@@ -31,7 +31,7 @@ The brief leaves the limit open. Here a tile's neighbors are the eight cells aro
 
 moves.stet defines a hop and an advance, apart from the code that makes them. A field has a history, which only proofs see, and each entry has to be one such move from the last. A round can only add to that history, so a new way to move a tile has to be proved lawful too.
 
-The proofs are about calls that return, and nothing proves that the page never panics. The few indexes and sums that the compiler can't prove safe are **checked at run time**. None of the rules above is left to such a check.
+The proofs are about calls that return, and nothing proves that the page never panics. The few operations that the compiler can't prove safe, mostly sums that could overflow, are **checked at run time**. None of the rules above is left to such a check.
 
 These are also **only tested**:
 - That the hand and the siren steer gaps, that the siren takes 20 seconds to recharge, and that part of the crowd stays frozen.
