@@ -422,3 +422,30 @@ test "a hand that trails after the pointer is tied to it by a line" {
   draw_frame(tab)
   expect color_of(tab, vec2(60.5, 5.5)).g > 170 and color_of(tab, vec2(72.5, 5.5)).g < 170
 }
+
+test "after a district is chosen from the list, N goes to the one after it" {
+  set_time_limit(4m)
+  tab = open_game()
+  tab.focus("District")
+  tab.type("District", "Festival Park")
+  wait(200ms)
+  tab.press("n")
+  wait(200ms)
+  expect tab.value("District") == "bridges"
+}
+
+test "N goes on by one district, however long it's held" {
+  set_time_limit(4m)
+  tab = open_game()
+  hold_key(tab, "n")
+  expect tab.value("District") == "park"
+}
+
+// Holds a key until it has repeated once.
+fn hold_key(tab: BrowserTab, key: Str) {
+  tab.key_down(key)
+  wait(200ms)
+  tab.key_repeat(key)
+  wait(200ms)
+  tab.key_up(key)
+}
