@@ -1,5 +1,6 @@
 import shading { Vec2, vec2 }
 import test_tabs { BrowserTab, TestColor, css, open_blank_tab, open_tab, wait }
+import ./district { District }
 import ./grid { Spot, cell_count }
 import ./round { Round }
 
@@ -448,4 +449,30 @@ fn hold_key(tab: BrowserTab, key: Str) {
   tab.key_repeat(key)
   wait(200ms)
   tab.key_up(key)
+}
+
+test "every shortcut acts once, wherever the focus is and however long it's held" {
+  set_time_limit(5m)
+  tab = open_game()
+  for place in ["District", "Siren", "Autopilot", "Close-up", "Start over", "How it works"] {
+    for command in commands {
+      (district, was_on_autopilot) = (shown_district(tab), is_on(tab, "Autopilot"))
+      was_close_up = is_on(tab, "Close-up")
+      if tab.is_enabled(place) { tab.focus(place) }
+      hold_key(tab, command.keys)
+
+      match command.id {
+        :siren => expect tab.is_disabled("Siren")
+        :autopilot => expect is_on(tab, "Autopilot") != was_on_autopilot
+        :close_up => expect is_on(tab, "Close-up") != was_close_up
+        :restart => expect tab.is_enabled("Siren") and shown_district(tab) == district
+        :next => expect shown_district(tab) == district.next()
+        :help => tab.click("Back to the crowd")
+      }
+    }
+  }
+}
+
+fn shown_district(tab: BrowserTab) -> District {
+  District.from_name(tab.value("District")) else panic("there's no such district")
 }
