@@ -34,11 +34,14 @@ fn use(control: Control) {
   }
 }
 
+// The district list counts as a text field, and would keep the letters for itself.
+fn hear_shortcut(event: KeyEvent) {
+  control = @listener.press(KeyEvent { ..event, in_text_field: false }, commands) else return
+  if not event.repeat { use(control) }
+}
+
 view Page() {
-  <main
-    class="game dark"
-    on.keydown={if @listener.press(event, commands) is some(control) { use(control) }}
-  >
+  <main class="game dark" on.keydown={hear_shortcut(event)}>
     <header>
       <h1>"Room to Get Through"</h1>
       if session.latest is some(now) {
