@@ -82,6 +82,13 @@ test "the clock starts at the first press, and then runs whatever the hand does"
   expect (round.clock - 3).abs() < 0.01
 }
 
+test "the clock starts when the ambulance moves, even if nobody has pressed" {
+  var round = Round(:park, 6)
+  round.hold(Touch { at: vec2(22, 36), is_pressed: false }, 3)
+  expect round.crowd.field.nose > field.start
+  expect round.clock > 1
+}
+
 test "the siren sweeps gaps to the nose from far away, and starts the clock" {
   var round = Round(:market, each(1..4))
   before = round.gaps_near(vec2(15, 36), 14)
