@@ -53,6 +53,13 @@ pub fn Round.sound_siren(edit self) {
 }
 
 pub fn Round.step(edit self, touch: Touch?, seconds: F32) {
+  // The whole drive is on the clock, and none of the stay at the hospital is.
+  claim if old @has_arrived() {
+    identical(@clock, old @clock)
+  } else if @crowd.field.nose > field.start {
+    identical(@clock, old @clock + seconds)
+  }
+
   @hand.follow(touch, seconds)
   @siren.age += seconds
   has_begun = @clock > 0 or @hand.is_closed or not @siren.is_ready()
