@@ -4,6 +4,7 @@ An ambulance has to cross a crowd of tiles that's almost solid. A tile can hop i
 - **Point** to jiggle the crowd. **Press and drag** to haul a pocket, which gathers the lone gaps that it touches.
 - Bring gaps to the nose until its four lamps are green. The gaps that the ambulance drives into come out behind it, and can be hauled round again.
 - The **siren** (S) sweeps far pockets toward the nose, once in 20 seconds.
+- The clock starts at your first press or siren, or when the ambulance first moves, if that's sooner.
 - There are five districts, with different walls, densities and limits. The browser keeps your best time for each, unless the autopilot helped.
 - The **autopilot** (A) plays with the same hand and siren as you. A press on the crowd takes over from it. While it's on, it goes to the next district six seconds after it arrives.
 - The autopilot also starts by itself, once, ten seconds after the page opens. It doesn't if by then you've pressed on the crowd, sounded the siren, started over, changed district or switched it on yourself. Pointing and zooming don't put it off, and the ten seconds wait while the help is open.

@@ -10,8 +10,8 @@ import ./siren { Siren }
 const warm_up_seconds = 30
 
 // The ambulance moves a whole cell at a time, and its picture glides after it, to `shown_nose`.
-// `clock` is the seconds from the first press or siren until the ambulance arrives, and `parked` is
-// the seconds since.
+// `clock` is the seconds from the first press, siren or advance until the ambulance arrives, and
+// `parked` is the seconds since.
 pub type Round {
   pub readonly district: District,
   pub readonly crowd: Crowd,
@@ -60,13 +60,16 @@ pub fn Round.step(edit self, touch: Touch?, seconds: F32) {
     identical(@clock, old @clock + seconds)
   }
 
+  was_parked = @has_arrived()
   @hand.follow(touch, seconds)
   @siren.age += seconds
-  has_begun = @clock > 0 or @hand.is_closed or not @siren.is_ready()
-  if @has_arrived() { @parked += seconds } else if has_begun { @clock += seconds }
   @crowd.jostle(seconds, gap => @hand.urge_at(gap.center()).plus(@siren.urge_at(gap.center())))
 
   // It waits for its picture, so that it doesn't dart across a hollow.
   if F32(@crowd.field.nose) - @shown_nose < 0.3 { _ = @crowd.advance() }
   @shown_nose += (F32(@crowd.field.nose) - @shown_nose) * min(seconds * 7, 1)
+
+  has_begun =
+    @clock > 0 or @hand.is_closed or not @siren.is_ready() or @crowd.field.nose > field.start
+  if was_parked { @parked += seconds } else if has_begun { @clock += seconds }
 }
