@@ -344,6 +344,28 @@ test "a tap that begins and ends between two frames keeps the autopilot from sta
   expect not is_on(tab, "Autopilot")
 }
 
+test "a tap that begins and ends between two frames starts the clock" {
+  set_time_limit(4m)
+  tab = open_game()
+  tab.finger_down(css("canvas"), 300, 100)
+  tab.finger_up()
+  wait(1500ms)
+  expect score(tab)[1] == "0:01"
+}
+
+test "a finger that lands just as another lifts grabs where it lands" {
+  set_time_limit(4m)
+  tab = open_game(1300, 840)
+  (x, y) = pixel_of(tab, vec2(64, 10))
+  tab.finger_down(css("canvas"), 200, 600)
+  wait(500ms)
+  tab.finger_up()
+  tab.finger_down(css("canvas"), x, y, finger: 2)
+  wait(500ms)
+  draw_frame(tab)
+  expect [vec2(72, 10), vec2(56, 10)].all(at => color_of(tab, at).g > 190)
+}
+
 // Sounds the siren, and hauls the gaps from behind the ambulance round to its nose.
 fn haul_round(tab: BrowserTab) {
   x = nose(tab)

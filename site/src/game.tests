@@ -24,6 +24,15 @@ test "the autopilot starts after ten seconds, and a press takes over for good" {
   expect not game.is_on_autopilot()
 }
 
+test "a press that takes over in the middle of a haul grabs where it lands" {
+  var game = Game()
+  game.obey(:toggle_autopilot)
+  while not game.round.hand.is_closed { game.step(none, tick) }
+  game.obey(:take_over)
+  game.step(press, tick)
+  expect game.round.hand.at == press.at
+}
+
 test "after any order, the autopilot no longer starts by itself" {
   orders: List<Order> =
     each([:begin(:market)], [:sound_siren], [:take_over], [:toggle_autopilot, :toggle_autopilot])
