@@ -51,6 +51,9 @@ pub fn Game.obey(edit self, order: Order) {
     else => old @is_on_autopilot()
   }
 
+  // A new press never inherits the last hold.
+  claim if order is :take_over { not @round.hand.is_closed }
+
   @unattended = none
   match order {
     :begin(district) => @begin(district)
@@ -79,6 +82,12 @@ pub fn Game.step(edit self, touch: Touch?, seconds: F32) {
   // It never takes the crowd from somebody who has pressed or given an order.
   claim if touch?.is_pressed == true { not @is_on_autopilot() and @unattended is none }
   claim if old @unattended is none and not old @is_on_autopilot() { not @is_on_autopilot() }
+
+  // Unless the person was already hauling, the hand is where they press.
+  claim if touch is some(persons) and persons.is_pressed {
+    identical(@round.hand.at, persons.at)
+      or (old @round.hand.is_closed and not old @is_on_autopilot())
+  }
 
   // A person's own driving never counts as help.
   claim @is_on_autopilot() or @was_helped == old @was_helped
