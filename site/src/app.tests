@@ -435,6 +435,21 @@ test "a second finger doesn't disturb the first one's hold" {
   expect color_of(tab, vec2(72, 10)).g > 190
 }
 
+test "a second finger doesn't make the hand let go of a haul" {
+  set_time_limit(4m)
+  tab = open_game(1300, 840)
+  ((x, y), (far_x, _)) = (pixel_of(tab, vec2(30, 5.5)), pixel_of(tab, vec2(100, 5.5)))
+  tab.finger_down(css("canvas"), x, y)
+  wait(500ms)
+  tab.finger_move(css("canvas"), far_x, y)
+  tab.finger_down(css("canvas"), 200, 600, finger: 2)
+  wait(500ms)
+  draw_frame(tab)
+
+  // The hand is still on its way, so this is on the line that ties it to the first finger.
+  expect color_of(tab, vec2(60.5, 5.5)).g > 170
+}
+
 test "a hand that trails after the pointer is tied to it by a line" {
   set_time_limit(4m)
   tab = open_game(1300, 840)

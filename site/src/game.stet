@@ -12,7 +12,8 @@ const seconds_at_hospital: F32 = 6
 // The autopilot shows what the hand can do before it turns to the siren.
 const seconds_before_siren: F32 = 8
 
-pub type Order = begin(District) | sound_siren | toggle_autopilot | take_over
+// `press` comes at the start of each press on the crowd, which may be over before the next step.
+pub type Order = begin(District) | sound_siren | toggle_autopilot | press
 
 // `unattended` is the seconds since the page opened, until the first press or order. `was_helped`
 // says whether the autopilot has driven any of this round.
@@ -47,20 +48,25 @@ pub fn Game.obey(edit self, order: Order) {
   claim @unattended is none
   claim @is_on_autopilot() == match order {
     :toggle_autopilot => not old @is_on_autopilot()
-    :take_over => false
+    :press => false
     else => old @is_on_autopilot()
   }
 
   // A new press never inherits the last hold.
-  claim if order is :take_over { not @round.hand.is_closed }
+  claim if order is :press { not @round.hand.is_closed }
 
   @unattended = none
   match order {
     :begin(district) => @begin(district)
     :sound_siren => @round.sound_siren()
     :toggle_autopilot => if @is_on_autopilot() { @autopilot = none } else { @engage_autopilot() }
-    :take_over => @autopilot = none
+    :press => @take_over()
   }
+}
+
+fn Game.take_over(edit self) {
+  @autopilot = none
+  @round.press()
 }
 
 fn Game.begin(edit self, district: District) {
@@ -92,7 +98,11 @@ pub fn Game.step(edit self, touch: Touch?, seconds: F32) {
   // A person's own driving never counts as help.
   claim @is_on_autopilot() or @was_helped == old @was_helped
 
-  if touch?.is_pressed == true { (@autopilot, @unattended) = (none, none) }
+  if touch?.is_pressed == true {
+    @unattended = none
+    if @is_on_autopilot() { @take_over() }
+  }
+
   if edit @unattended is some(waited) { waited += seconds }
   if (@unattended else 0) > seconds_before_autopilot { @engage_autopilot() }
 

@@ -28,14 +28,14 @@ test "a press that takes over in the middle of a haul grabs where it lands" {
   var game = Game()
   game.obey(:toggle_autopilot)
   while not game.round.hand.is_closed { game.step(none, tick) }
-  game.obey(:take_over)
+  game.obey(:press)
   game.step(press, tick)
   expect game.round.hand.at == press.at
 }
 
 test "after any order, the autopilot no longer starts by itself" {
   orders: List<Order> =
-    each([:begin(:market)], [:sound_siren], [:take_over], [:toggle_autopilot, :toggle_autopilot])
+    each([:begin(:market)], [:sound_siren], [:press], [:toggle_autopilot, :toggle_autopilot])
   var game = Game()
   for order in orders { game.obey(order) }
   game.hold(none, 25)

@@ -20,6 +20,7 @@ pub type Round {
   pub readonly clock: F32 = 0,
   pub readonly parked: F32 = 0,
   pub readonly shown_nose: F32 = F32(field.start),
+  has_begun: Bool = false,
 }
   // The page shows the district's limit, so that has to be the one that the tiles obey.
   claim @crowd.field.limit == @district.limit
@@ -49,7 +50,14 @@ pub fn Round.can_sound_siren(self) -> Bool { @siren.is_ready() and not @has_arri
 pub fn Round.sound_siren(edit self) {
   if @can_sound_siren() {
     @siren = Siren { center: vec2(F32(@crowd.field.nose) + 2, field.lane_middle), age: 0 }
+    @has_begun = true
   }
+}
+
+// The hand lets go of whatever it held, so that it closes again wherever this press is.
+pub fn Round.press(edit self) {
+  @hand.is_closed = false
+  @has_begun = true
 }
 
 pub fn Round.step(edit self, touch: Touch?, seconds: F32) {
@@ -69,7 +77,6 @@ pub fn Round.step(edit self, touch: Touch?, seconds: F32) {
   if F32(@crowd.field.nose) - @shown_nose < 0.3 { _ = @crowd.advance() }
   @shown_nose += (F32(@crowd.field.nose) - @shown_nose) * min(seconds * 7, 1)
 
-  has_begun =
-    @clock > 0 or @hand.is_closed or not @siren.is_ready() or @crowd.field.nose > field.start
-  if was_parked { @parked += seconds } else if has_begun { @clock += seconds }
+  if @hand.is_closed or @crowd.field.nose > field.start { @has_begun = true }
+  if was_parked { @parked += seconds } else if @has_begun { @clock += seconds }
 }

@@ -30,10 +30,8 @@ pub fn toggle_close_up() { @is_close_up = not @is_close_up }
 
 // The other buttons open menus, after which their release is never reported.
 pub fn press(event: PointerEvent) {
+  if event.button == 0 and not is_second_finger(event) { give(:press) }
   follow(event, event.button == 0)
-
-  // A tap may be over before the next frame looks at the pointer.
-  if event.button == 0 { give(:take_over) }
 }
 
 pub fn move_pointer(event: PointerEvent) { follow(event, @pointer?.is_pressed == true) }
