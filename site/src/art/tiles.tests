@@ -1,12 +1,15 @@
 import ../district { District }
 
+const tick: F32 = 1.0 / 60
+
+// This urge cancels the crowd's own restlessness, so that time passes without a hop.
+const hush = Urge { vigor: -100 }
+
 test "each tile is drawn once, in its cell, and with the time since it last moved" {
   var crowd = Crowd(each(District.all).lay_out(1), 1)
   before = copy crowd.field
   crowd.jostle(1, _ => Urge {})
-
-  // This urge cancels the crowd's own restlessness, so that two seconds pass without a hop.
-  crowd.jostle(2, _ => Urge { vigor: -100 })
+  crowd.jostle(2, _ => hush)
 
   drawn = of(crowd)
   spots = drawn.map(tile => Spot.under(tile.cell))
@@ -16,4 +19,12 @@ test "each tile is drawn once, in its cell, and with the time since it last move
   arrivals = drawn.filter(tile => before.at(Spot.under(tile.cell)) == :gap)
   expect arrivals.size > 10 and arrivals.all(tile => tile.age == 2)
   expect drawn.all(tile => tile.age == 2 or heat.of_age(tile.age) == 0)
+}
+
+test "tiles still cool in a round that has been left open for a week" {
+  var crowd = Crowd(District.market.lay_out(1), 1)
+  crowd.jostle(7 * 86_400, _ => hush)
+  crowd.jostle(1, _ => Urge {})
+  for _ in 0..46 * 60 { crowd.jostle(tick, _ => hush) }
+  expect of(crowd).all(tile => heat.of_age(tile.age) == 0)
 }
