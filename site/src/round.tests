@@ -89,6 +89,15 @@ test "the clock starts when the ambulance moves, even if nobody has pressed" {
   expect round.clock > 1
 }
 
+test "the clock keeps time, however long the round has gone on" {
+  var round = Round(:glass, 1)
+  round.press()
+  round.step(none, each(60, 3600, 86_400, 7 * 86_400, 365 * 86_400))
+  before = round.clock
+  round.hold(none, 1)
+  expect (round.clock - before - 1).abs() < 0.001
+}
+
 test "the siren sweeps gaps to the nose from far away, and starts the clock" {
   var round = Round(:market, each(1..4))
   before = round.gaps_near(vec2(15, 36), 14)

@@ -1,4 +1,5 @@
 import ../district { District }
+import ../field { Field }
 
 const tick: F32 = 1.0 / 60
 
@@ -27,4 +28,12 @@ test "tiles still cool in a round that has been left open for a week" {
   crowd.jostle(1, _ => Urge {})
   for _ in 0..46 * 60 { crowd.jostle(tick, _ => hush) }
   expect of(crowd).all(tile => heat.of_age(tile.age) == 0)
+}
+
+test "a tile's age is right, however long the round has gone on" (minutes: u32) {
+  var crowd = Crowd(Field(6, Set(), Set.of([Spot { x: 60, y: 10 }, Spot { x: 60, y: 11 }])), 1)
+  crowd.jostle(F32(minutes) * 60, _ => hush)
+  crowd.jostle(5, _ => Urge {})
+  for _ in 0..6 { crowd.jostle(tick, _ => hush) }
+  expect of(crowd).any(tile => (tile.age - 0.1).abs() < 0.001)
 }
