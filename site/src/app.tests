@@ -47,7 +47,7 @@ fn first_round() -> Round { Round(:market, 1) }
 // The spots whose tiles last moved from `least` to `most` seconds ago.
 fn tiles_aged(round: Round, least: F32, most: F32) -> List<Spot> {
   List.filled_by(cell_count, index => Spot.at_index(index)).filter(spot => {
-    age = round.crowd.time - round.crowd.marks[spot.index()].moved_at
+    age = round.crowd.age_of(round.crowd.marks[spot.index()])
     round.crowd.field.at(spot) == :tile and least <= age <= most
   })
 }

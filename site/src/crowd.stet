@@ -9,7 +9,7 @@ import ./grid { Heading, Spot, cell_count }
 const resting_rate: F32 = 14
 
 // When a tile that has never moved is said to have moved.
-const long_ago: F32 = -10_000
+const long_ago: F64 = -10_000
 
 // How a gap is being stirred. `vigor` is extra tries in each second. `pull` is the way that the gap
 // is urged to go, and at a length of 1 it never goes the other way.
@@ -23,15 +23,16 @@ pub fn Urge.plus(self, other: Urge) -> Urge {
 
 // What a tile carries with it. A hop takes no time, but the picture of the tile slides after it,
 // and `lag` is how far behind that was at `moved_at`. `grain`, from 0 to 1, tells tiles apart.
-pub data Mark { moved_at: F32 = long_ago, lag: Vec2 = Vec2.zero(), grain: F32 }
+pub data Mark { moved_at: F64 = long_ago, lag: Vec2 = Vec2.zero(), grain: F32 }
 
 pub fn lag_after(lag: Vec2, seconds: F32) -> Vec2 { lag * exp(-min(seconds, 1) * 18) }
 
-// `marks` has an entry for each cell, which means something only where there's a tile.
+// `marks` has an entry for each cell, which means something only where there's a tile. A round
+// may be left open for days, by when an F32 would be too coarse to add a step to `time`.
 pub type Crowd {
   pub readonly field: Field,
   pub readonly marks: List<Mark>,
-  pub readonly time: F32 = 0,
+  pub readonly time: F64 = 0,
   rng: Rng,
 } where marks.size == cell_count
   claim every method { same_census(@field, old @field) }
@@ -52,8 +53,11 @@ pub fn Crowd.new(take field: Field, seed: Int) -> Crowd {
   Crowd { field, marks, rng: random.new(seed) }
 }
 
+// How many seconds ago a tile last moved.
+pub fn Crowd.age_of(self, mark: Mark) -> F32 { F32(@time - mark.moved_at) }
+
 pub fn Crowd.jostle(edit self, seconds: F32, urge_at: fn(Spot) -> Urge) {
-  @time += seconds
+  @time += F64(seconds)
   for gap in @field.gaps() {
     urge = urge_at(gap)
 
@@ -78,7 +82,7 @@ fn Crowd.nudge(edit self, gap: Spot, pull: Vec2) -> Spot {
   if not @field.hop(from, heading.opposite()) { return gap }
 
   mark = @marks[from.index()]
-  lag = lag_after(mark.lag, @time - mark.moved_at) + vec2(F32(heading.dx), F32(heading.dy))
+  lag = lag_after(mark.lag, @age_of(mark)) + vec2(F32(heading.dx), F32(heading.dy))
   @marks[gap.index()] = Mark { moved_at: @time, lag, grain: mark.grain }
   from
 }
@@ -97,7 +101,7 @@ pub fn Crowd.advance(edit self) -> Bool { @field.advance() }
 // Whether any tile in this circle has moved in the last second.
 pub fn Crowd.is_alive_near(self, center: Vec2, radius: F32) -> Bool {
   for index, mark in @marks {
-    is_recent = @time - mark.moved_at < 1
+    is_recent = @age_of(mark) < 1
     if is_recent and (Spot.at_index(index).center() - center).length() < radius { return true }
   }
 

@@ -10,7 +10,7 @@ const seconds_before_autopilot: F32 = 10
 const seconds_at_hospital: F32 = 6
 
 // The autopilot shows what the hand can do before it turns to the siren.
-const seconds_before_siren: F32 = 8
+const seconds_before_siren: F64 = 8
 
 // `press` comes at the start of each press on the crowd, which may be over before the next step.
 pub type Order = begin(District) | sound_siren | toggle_autopilot | press

@@ -17,7 +17,7 @@ pub type Round {
   pub readonly crowd: Crowd,
   pub readonly hand: Hand = Hand {},
   pub readonly siren: Siren = Siren {},
-  pub readonly clock: F32 = 0,
+  pub readonly clock: F64 = 0,
   pub readonly parked: F32 = 0,
   pub readonly shown_nose: F32 = F32(field.start),
   has_begun: Bool = false,
@@ -65,7 +65,7 @@ pub fn Round.step(edit self, touch: Touch?, seconds: F32) {
   claim if old @has_arrived() {
     identical(@clock, old @clock)
   } else if @crowd.field.nose > field.start {
-    identical(@clock, old @clock + seconds)
+    identical(@clock, old @clock + F64(seconds))
   }
 
   was_parked = @has_arrived()
@@ -78,5 +78,5 @@ pub fn Round.step(edit self, touch: Touch?, seconds: F32) {
   @shown_nose += (F32(@crowd.field.nose) - @shown_nose) * min(seconds * 7, 1)
 
   if @hand.is_closed or @crowd.field.nose > field.start { @has_begun = true }
-  if was_parked { @parked += seconds } else if @has_begun { @clock += seconds }
+  if was_parked { @parked += seconds } else if @has_begun { @clock += F64(seconds) }
 }

@@ -19,7 +19,10 @@ const beacon_x: F32 = 1.5
 pub data Ambulance { center: Vec2, time: F32 }
 
 pub fn Ambulance.of(round: Round) -> Ambulance {
-  Ambulance { center: vec2(round.shown_nose - half_size.x, lane_middle), time: round.crowd.time }
+  Ambulance {
+    center: vec2(round.shown_nose - half_size.x, lane_middle),
+    time: F32(round.crowd.time),
+  }
 }
 
 pub fn Ambulance.quad(self) -> Quad { Quad.rectangle(@center, half_size * 2 + 2, 0) }

@@ -51,7 +51,7 @@ fn draw_tiles(
   light: Glow,
   lens: Lens,
 ) {
-  (hand, time, parked) = (round.hand, round.crowd.time, round.parked)
+  (hand, time, parked) = (round.hand, F32(round.crowd.time), round.parked)
   vehicle = Ambulance.of(round)
   quads.draw(
     edit pass,
@@ -71,7 +71,7 @@ fn draw_tiles(
 }
 
 fn draw_scenery(edit pass: RenderPass, round: Round, light: Glow, lens: Lens) {
-  time = round.crowd.time
+  time = F32(round.crowd.time)
   props = gpu.Buffer.of(round.district.fixtures().map(Prop.of))
   quads.draw(
     edit pass,
@@ -105,7 +105,7 @@ fn draw_rings(edit pass: RenderPass, round: Round, lens: Lens) {
   waves = gpu.Buffer.of([round.siren])
   quads.draw(edit pass, waves, :add, rings.siren_quad, (at, it) => rings.siren_color(it, at, lens))
 
-  (hands, time) = (gpu.Buffer.of([round.hand]), round.crowd.time)
+  (hands, time) = (gpu.Buffer.of([round.hand]), F32(round.crowd.time))
   quads.draw(
     edit pass,
     hands,

@@ -22,7 +22,7 @@ pub fn of(crowd: Crowd) -> List<Tile> {
   for index, mark in crowd.marks {
     spot = Spot.at_index(index)
     if crowd.field.at(spot) != :tile { continue }
-    age = crowd.time - mark.moved_at
+    age = crowd.age_of(mark)
     tiles.push(Tile { cell: spot.center(), lag: mark.lag, age, grain: mark.grain })
   }
 
