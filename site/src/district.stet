@@ -75,7 +75,7 @@ fn columns() -> List<Fixture> {
 
 // Scatters the district's gaps at random.
 pub fn District.lay_out(self, seed: Int) -> Field {
-  claim result.limit == @limit
+  claim result.limit == @limit and result.nose == start
 
   fixtures = @fixtures()
   var walls = Set<Spot>(), open = List<Spot>()

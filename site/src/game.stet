@@ -28,6 +28,8 @@ pub type Game {
   claim every method {
     @rounds_begun > old @rounds_begun or @round.follows(old @round)
   }
+  // What counts as another round really is one, so no progress outlives the help that made it.
+  claim every method { @rounds_begun == old @rounds_begun or @round.is_fresh() }
   // Once the wait for the autopilot is over, it never begins again.
   claim every method {
     if old @unattended is none { @unattended is none }
@@ -44,7 +46,15 @@ pub fn Game.new() -> Game { Game { round: Round(:market, 1) } }
 pub fn Game.is_on_autopilot(self) -> Bool { @autopilot is not none }
 
 pub fn Game.obey(edit self, order: Order) {
-  claim order is :begin(_) or @round.follows(old @round)
+  // Only beginning again touches the round's clock, or whether it counts as helped.
+  claim if order is :begin(district) {
+    @round.district == district and @round.is_fresh() and not @was_helped
+  } else {
+    @round.follows(old @round)
+      and identical(@round.clock, old @round.clock)
+      and @was_helped == old @was_helped
+  }
+
   claim @unattended is none
   claim @is_on_autopilot() == match order {
     :toggle_autopilot => not old @is_on_autopilot()
@@ -82,8 +92,8 @@ fn Game.engage_autopilot(edit self) {
 
 // A press takes over from the autopilot.
 pub fn Game.step(edit self, touch: Touch?, seconds: F32) {
-  // Only the autopilot leaves a round without being told to.
-  claim @is_on_autopilot() or @round.follows(old @round)
+  // Only the autopilot leaves a round without being told to, and only one that's finished.
+  claim @round.follows(old @round) or (@is_on_autopilot() and old @round.has_arrived())
 
   // It never takes the crowd from somebody who has pressed or given an order.
   claim if touch?.is_pressed == true { not @is_on_autopilot() and @unattended is none }

@@ -24,6 +24,8 @@ pub type Round {
 }
   // The page shows the district's limit, so that has to be the one that the tiles obey.
   claim @crowd.field.limit == @district.limit
+  // Only an ambulance that has arrived is ever parked.
+  claim @has_arrived() or @parked == 0
   // Whatever the player does, the numbers of tiles and gaps never change during a round.
   claim every method { field.same_census(@crowd.field, old @crowd.field) }
   // Every hop obeys the limit at both ends, even under the pointer, and the ambulance advances only
@@ -31,6 +33,8 @@ pub type Round {
   claim every method { @crowd.field.follows(old @crowd.field) }
 
 pub fn Round.new(district: District, seed: Int) -> Round {
+  claim result.district == district and result.is_fresh()
+
   var crowd = Crowd(district.lay_out(seed), seed)
   for _ in 0..warm_up_seconds * 8 { crowd.jostle(0.125, _ => Urge {}) }
   Round { district, crowd }
@@ -41,6 +45,11 @@ pub spec fn Round.follows(self, earlier: Round) -> Bool {
   @district == earlier.district
     and field.same_census(@crowd.field, earlier.crowd.field)
     and @crowd.field.follows(earlier.crowd.field)
+}
+
+// Whether the whole crossing still lies ahead, with nothing on the clock.
+pub spec fn Round.is_fresh(self) -> Bool {
+  @crowd.field.nose == field.start and @clock == 0 and not @has_begun
 }
 
 pub fn Round.has_arrived(self) -> Bool { @crowd.field.has_arrived() }
