@@ -39,6 +39,16 @@ pub type Crowd {
   claim every method { @field.follows(old @field) }
   // A tile that has just come to a cell is marked with the time, which gives it its color.
   claim every method { are_arrivals_marked(self, old @field) }
+  // A tile that hasn't moved keeps its mark, so ice never glows.
+  claim every method { are_marks_kept(self, old self) }
+
+spec fn are_marks_kept(crowd: Crowd, earlier: Crowd) -> Bool {
+  every spot: Spot {
+    if crowd.field.has_kept_tile(spot, earlier.field) {
+      identical(crowd.marks[spot.index()], earlier.marks[spot.index()])
+    }
+  }
+}
 
 spec fn are_arrivals_marked(crowd: Crowd, earlier: Field) -> Bool {
   every spot: Spot {
@@ -59,12 +69,18 @@ pub fn Crowd.age_of(self, mark: Mark) -> F32 { F32(@time - mark.moved_at) }
 pub fn Crowd.jostle(edit self, seconds: F32, urge_at: fn(Spot) -> Urge) {
   @time += F64(seconds)
   for gap in @field.gaps() {
+    invariant are_marks_kept(self, old self)
+
     urge = urge_at(gap)
 
     // Adding a random fraction rounds the number of tries up or down fairly.
     tries = ((resting_rate + urge.vigor) * seconds + F32(@rng.float())).to_int_clamped(0, 100)
     var at = gap
-    for _ in 0..tries { at = @nudge(at, urge.pull) }
+    for _ in 0..tries {
+      invariant are_marks_kept(self, old self)
+
+      at = @nudge(at, urge.pull)
+    }
   }
 }
 

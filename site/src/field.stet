@@ -73,6 +73,12 @@ pub spec fn Field.follows(self, earlier: Field) -> Bool {
     and every k, snapshot in earlier.history { @history[k] == snapshot }
 }
 
+// Whether a tile has stood on this spot at every moment since an earlier field.
+pub spec fn Field.has_kept_tile(self, spot: Spot, earlier: Field) -> Bool {
+  earlier.at(spot) == :tile
+    and every k in earlier.history.size..@history.size { @history[k].at(spot.x, spot.y) == :tile }
+}
+
 pub fn Field.gaps(self) -> List<Spot> {
   var gaps = List<Spot>()
   for index, cell in @cells {

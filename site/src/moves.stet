@@ -6,7 +6,7 @@ import ./grid { Spot, cell_count, height, width }
 // What's in every cell at one instant.
 pub spec data Snapshot { cells: List<Cell> }
 
-spec fn Snapshot.at(self, x: Int, y: Int) -> Cell {
+pub spec fn Snapshot.at(self, x: Int, y: Int) -> Cell {
   is_inside = @cells.size == cell_count and 0 <= x < width and 0 <= y < height
   if is_inside { @cells[y * width + x] } else { :wall }
 }
