@@ -127,6 +127,31 @@ test "the picture comes back after the GPU is lost" {
   expect not is_dark(color_of(tab, vec2(64.5, 0.5)))
 }
 
+// The claims cover a game's own methods, and the page could still swap it for a new one.
+test "the round waits while the GPU is away or the tab is hidden, and then goes on" {
+  set_time_limit(4m)
+  tab = open_game()
+  tab.press("n")
+  tab.press("s")
+  wait(1300ms)
+  tab.lose_gpu(missing_for: 1s)
+  wait(2s)
+  tab.hide()
+  wait(1m)
+  tab.show()
+  wait(1s)
+  expect tab.value("District") == "park" and score(tab)[1] == "0:02"
+}
+
+test "the page outlasts random use" {
+  set_time_limit(5m)
+  tab = open_game()
+  tab.run_random_steps(40)
+  tab.reload()
+  wait(200ms)
+  expect score(tab) == ["101", "0:00"]
+}
+
 fn score(tab: BrowserTab) -> List<Text> { tab.texts(css(".score dd")) }
 
 fn nose(tab: BrowserTab) -> F32 {
