@@ -538,3 +538,23 @@ test "every shortcut acts once, wherever the focus is and however long it's held
 fn shown_district(tab: BrowserTab) -> District {
   District.from_name(tab.value("District")) else panic("there's no such district")
 }
+
+// The crowd comes after the last button.
+fn tab_to_crowd(tab: BrowserTab) { tab.press_in("How it works", "tab") }
+
+fn hold_arrow(tab: BrowserTab, arrow: Str, time: Duration) {
+  tab.key_down(arrow)
+  wait(time)
+  tab.key_up(arrow)
+}
+
+test "gaps can be hauled to the nose with the keyboard alone" {
+  set_time_limit(4m)
+  tab = open_game()
+  tab_to_crowd(tab)
+  hold_arrow(tab, "right", 700ms)
+  tab.key_down("space")
+  hold_arrow(tab, "left", 5800ms)
+  wait(3s)
+  expect nose(tab) >= 16 and score(tab)[1] == "0:08"
+}
