@@ -558,3 +558,47 @@ test "gaps can be hauled to the nose with the keyboard alone" {
   wait(3s)
   expect nose(tab) >= 16 and score(tab)[1] == "0:08"
 }
+
+// Whether the hand's ring is drawn around this pixel, on a canvas with ten pixels to a cell.
+fn has_ring_at(tab: BrowserTab, x: F64, y: F64) -> Bool {
+  [(80.0, 0.0), (-80.0, 0.0), (0.0, 80.0), (0.0, -80.0)].all(
+    ((dx, dy)) => [-2.0, -1.0, 0.0, 1.0, 2.0].any(slack => {
+      (across, down) = (dx + slack * dx / 80, dy + slack * dy / 80)
+      tab.color_at(css("canvas"), x + across, y + down).g > 170
+    })
+  )
+}
+
+test "each arrow takes the hand its own way on the screen, even when the picture is turned" {
+  set_time_limit(5m)
+  (width, height) = each((1300, 840), (740, 1500))
+  tab = open_game(width, height)
+  canvas = tab.bounding_box(css("canvas"))
+  var x = canvas.width / 2, y = canvas.height / 2
+  tab_to_crowd(tab)
+  tab.key_down("space")
+
+  // A closed hand goes 12 cells in a second.
+  for (arrow, dx, dy) in [("up", 0, -120), ("right", 120, 0), ("down", 0, 120), ("left", -120, 0)] {
+    hold_arrow(tab, arrow, 1s)
+    (x, y) = (x + F64(dx), y + F64(dy))
+    draw_frame(tab)
+    expect has_ring_at(tab, x, y)
+  }
+}
+
+test "the space bar takes over, and the hand opens when it's let go or the focus leaves" {
+  set_time_limit(4m)
+  tab = open_game()
+  tab.press("a")
+  tab_to_crowd(tab)
+  tab.key_down("space")
+  wait(200ms)
+  expect not is_on(tab, "Autopilot")
+
+  // The autopilot can't be switched on while the hand is pressed.
+  if each(true, false) { tab.key_up("space") } else { tab.focus("Close-up") }
+  tab.press("a")
+  wait(200ms)
+  expect is_on(tab, "Autopilot")
+}
