@@ -2,6 +2,7 @@
 An ambulance has to cross a crowd of tiles that's almost solid. A tile can hop into a gap only if it has few enough neighbors before and after the hop, so a lone gap is frozen, and free space can travel only in rare pockets. Tiles are colored by when they last moved, and the pockets leave glowing channels among continents of ice.
 
 - **Point** to jiggle the crowd. **Press and drag** to haul a pocket, which gathers the lone gaps that it touches.
+- With a keyboard, Tab to the crowd. The **arrows** point, and holding the **space bar** presses.
 - Bring gaps to the nose until its four lamps are green. The gaps that the ambulance drives into come out behind it, and can be hauled round again.
 - The **siren** (S) sweeps far pockets toward the nose, once in 20 seconds.
 - The clock starts at your first press or siren, or when the ambulance first moves, if that's sooner.

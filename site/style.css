@@ -29,6 +29,7 @@ html, body { height: 100%; overflow: hidden; }
 .field { position: relative; }
 .field canvas { position: absolute; width: 100%; height: 100%; touch-action: none; cursor: grab; }
 .field canvas:active { cursor: grabbing; }
+.field canvas:focus-visible { outline-offset: -2px; }
 
 .notice {
   position: absolute;

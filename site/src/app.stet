@@ -51,14 +51,18 @@ view Page() {
     </header>
     <div class="field">
       <canvas
-        role="img"
-        aria-label="An ambulance in a crowd of tiles, which glow where they have just moved."
+        role="application"
+        tabindex="0"
+        aria-label="An ambulance in a crowd of tiles, which glow where they have just moved. The arrow keys point, and the space bar presses."
         on.mount={await session.play(element)}
         on.pointerdown={session.press(event)}
         on.pointermove={session.move_pointer(event)}
         on.pointerup={session.release(event)}
         on.pointerleave={session.lose_pointer(event)}
         on.pointercancel={session.lose_pointer(event)}
+        on.keydown={session.press_key(event)}
+        on.keyup={session.release_key(event)}
+        on.blur={session.lose_keys()}
       ></canvas>
       if session.has_gpu == false { <p class="card notice">"This page needs WebGPU."</p> }
       if session.latest is some(now) and now.cells_to_go == 0 { <Arrival now={now}/> }

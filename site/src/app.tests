@@ -516,7 +516,10 @@ fn hold_key(tab: BrowserTab, key: Str) {
 test "every shortcut acts once, wherever the focus is and however long it's held" {
   set_time_limit(5m)
   tab = open_game()
-  for place in ["District", "Siren", "Autopilot", "Close-up", "Start over", "How it works"] {
+  controls: List<Text> = [
+    "District", "Siren", "Autopilot", "Close-up", "Start over", "How it works",
+  ]
+  for place in controls + [css("canvas")] {
     for command in commands {
       (district, was_on_autopilot) = (shown_district(tab), is_on(tab, "Autopilot"))
       was_close_up = is_on(tab, "Close-up")

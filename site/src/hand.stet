@@ -7,7 +7,7 @@ pub const reach: F32 = 8
 
 // A closed hand trails after the pointer at this many cells a second, since its gaps couldn't keep
 // up with any more.
-const hauling_speed: F32 = 12
+pub const hauling_speed: F32 = 12
 
 // Where a person or the autopilot is pointing, in cells.
 pub data Touch { at: Vec2, is_pressed: Bool }

@@ -19,6 +19,7 @@ pub view Help(limit: Limit, children: view(), on.close) {
       "Point to jiggle the crowd. Press and drag to haul a pocket along, and it gathers the lone "
       "gaps that it touches. The ambulance moves when all four lamps at its nose are green."
     </p>
+    <p>"With a keyboard, Tab to the crowd. The arrows point, and holding the space bar presses."</p>
     children()
     <footer><button class="primary" on.click={on.close()}>"Back to the crowd"</button></footer>
   </Dialog>

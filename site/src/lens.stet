@@ -37,6 +37,11 @@ pub fn Lens.unturn(self, uv: Vec2) -> Vec2 {
 
 pub fn Lens.point_under(self, uv: Vec2) -> Vec2 { @camera.top_left + @unturn(uv) * @camera.size }
 
+// How many cells the canvas shows, across and down.
+pub fn Lens.span(self) -> Vec2 {
+  if @is_turned { vec2(@camera.size.y, @camera.size.x) } else { @camera.size }
+}
+
 // How much of a cell one pixel spans.
 pub fn Lens.pixel(self) -> F32 { @camera.size.x / @pixels.x }
 

@@ -5,12 +5,18 @@ import graphics
 import shading { Vec2, vec2 }
 import ./art/scene
 import ./game { Game, Order }
+import ./grid { Heading }
 import ./hand { Touch }
-import ./lens { Zoom }
+import ./lens { Lens, Zoom }
 import ./records
 import ./status { Status }
 
 const step_seconds = 1.0 / 60.0
+
+// The keys work a pointer of their own, with an id that no browser gives out. Until it's pressed,
+// it goes this many cells in a second.
+const keyboard_id = -2
+const keyboard_speed: F32 = 30
 
 pub var has_gpu: Bool? = none
 pub var latest: Status? = none
@@ -18,6 +24,7 @@ pub var is_close_up = false
 pub var is_paused = false
 var orders: List<Order> = []
 var pointer: Pointer? = none
+var held_arrows = Set<Heading>()
 
 // `uv` runs from (0, 0) to (1, 1) across the canvas.
 data Pointer { id: Int, uv: Vec2, is_pressed: Bool }
@@ -30,7 +37,7 @@ pub fn toggle_close_up() { @is_close_up = not @is_close_up }
 
 // The other buttons open menus, after which their release is never reported.
 pub fn press(event: PointerEvent) {
-  if event.button == 0 and not is_second_finger(event) { give(:press) }
+  if event.button == 0 and not is_second_pointer(event.id) { give(:press) }
   follow(event, event.button == 0)
 }
 
@@ -39,17 +46,62 @@ pub fn move_pointer(event: PointerEvent) { follow(event, @pointer?.is_pressed ==
 pub fn release(event: PointerEvent) { follow(event, false) }
 
 pub fn lose_pointer(event: PointerEvent) {
-  if not is_second_finger(event) { @pointer = none }
+  if not is_second_pointer(event.id) { @pointer = none }
 }
 
 fn follow(event: PointerEvent, is_pressed: Bool) {
-  if is_second_finger(event) { return }
+  if is_second_pointer(event.id) { return }
   uv = vec2(F32(event.x / max(event.width, 1.0)), F32(event.y / max(event.height, 1.0)))
   @pointer = Pointer { id: event.id, uv, is_pressed }
 }
 
-fn is_second_finger(event: PointerEvent) -> Bool {
-  @pointer is some(held) and held.is_pressed and held.id != event.id
+fn is_second_pointer(id: Int) -> Bool {
+  @pointer is some(held) and held.is_pressed and held.id != id
+}
+
+table arrow_of(key: Str) -> Heading? {
+  "ArrowRight" => :east
+  "ArrowDown"  => :south
+  "ArrowLeft"  => :west
+  "ArrowUp"    => :north
+  else         => none
+}
+
+// The arrows move the pointer, and the space bar is its button.
+pub fn press_key(event: KeyEvent) {
+  (arrow, is_button) = (arrow_of(event.key), event.key == " ")
+  if (arrow is none and not is_button) or event.ctrl or event.alt or event.meta { return }
+  event.prevent_default()
+  if is_second_pointer(keyboard_id) { return }
+
+  was_pressed = @pointer?.is_pressed == true
+  if is_button and not was_pressed { give(:press) }
+  if arrow is some(heading) { @held_arrows.add(heading) }
+  uv = @pointer?.uv else vec2(0.5, 0.5)
+  @pointer = Pointer { id: keyboard_id, uv, is_pressed: was_pressed or is_button }
+}
+
+pub fn release_key(event: KeyEvent) {
+  if arrow_of(event.key) is some(heading) { _ = @held_arrows.swap_remove(heading) }
+  if edit @pointer is some(keys) and keys.id == keyboard_id and event.key == " " {
+    keys.is_pressed = false
+  }
+}
+
+// A key that's let go after the focus has left is never reported.
+pub fn lose_keys() {
+  @held_arrows = Set()
+  if @pointer?.id == keyboard_id { @pointer = none }
+}
+
+fn follow_arrows(lens: Lens, seconds: F32) {
+  var way = Vec2.zero()
+  for heading in @held_arrows { way += vec2(F32(heading.dx), F32(heading.dy)) }
+  if edit @pointer is some(keys) and keys.id == keyboard_id {
+    speed = if keys.is_pressed { hand.hauling_speed } else { keyboard_speed }
+    moved = keys.uv + way.normalize_or_zero() * (speed * seconds) / lens.span()
+    keys.uv = moved.map(shading.saturate)
+  }
 }
 
 // A browser may take its GPU away, as after a long sleep, and then have none for a while.
@@ -80,10 +132,11 @@ pub fn play(canvas: HTMLCanvasElement) {
     graphics.resize_to_display(canvas)
     pixels = vec2(F32(canvas.width), F32(canvas.height))
     lens = zoom.lens(pixels)
-    touch = @pointer.map(it => Touch { at: lens.point_under(it.uv), is_pressed: it.is_pressed })
     for order in replace(edit @orders, []) { game.obey(order) }
     if @is_paused { unspent = 0.0 }
     while unspent >= step_seconds {
+      follow_arrows(lens, F32(step_seconds))
+      touch = @pointer.map(it => Touch { at: lens.point_under(it.uv), is_pressed: it.is_pressed })
       game.step(touch, F32(step_seconds))
       zoom.follow(game.round.shown_nose, @is_close_up, F32(step_seconds))
       unspent -= step_seconds
