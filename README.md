@@ -17,6 +17,10 @@ It's written in Stet, and needs a browser that has WebGPU.
     stet prove    # proves the rules
     stet test     # takes a few minutes, since the page's tests draw in software
 
+## Open questions
+- **Should pointing start the clock?** It doesn't, so that a mouse on its way across the page costs nothing. The ambulance can't move off the clock, but a player can jiggle the crowd, or wait, until the gaps lie well.
+- **Should a best time belong to one layout?** Starting over deals a new one, and the times for all of a district's layouts are compared.
+
 ## Its rules
 The brief leaves the limit open. Here a tile's neighbors are the eight cells around it, and walls, the edge and the ambulance count as much as tiles do. The limit is 6 or 5, by district.
 
@@ -27,9 +31,10 @@ The brief leaves the limit open. Here a tile's neighbors are the eight cells aro
 | No tile hops into a lone gap, nobody is run over, and no wall moves. The ambulance is always one whole block. | That the walls stand where the scenery is drawn is only tested. |
 | A hop that's tried and is within the limit is never refused, and the tile is then free to hop straight back. When the ambulance is asked to advance, it does so if all four cells ahead are empty and it hasn't yet arrived. | Which hops are tried, and when the ambulance is asked, are only tested. |
 | A round's tiles obey its district's limit, which is 5 or 6. The page is given that district, and that field's numbers of tiles and gaps. | Printing them is only tested, for every district, in the footer and the help. |
-| A tile that hops is marked with the time, and the hop changes no other tile's mark. Until the ambulance arrives it has four lamps, and each is set to clear just if its cell is empty. | Turning marks and lamps into colors is only tested. |
-| Once the game has been given a press or an order, the autopilot never starts by itself. A press always stops it. While it's off, the game never leaves a round unless it's told to. | The ten seconds, and how the page passes on presses and keys, are only tested. |
-| A round that the autopilot has steered counts as helped, and a person's own driving never makes it so. Only a finished round that wasn't helped can be entered as a best time. Entering one keeps the faster time, and leaves the other districts alone. | The clock, and that a time is entered, saved and shown, are only tested. |
+| A tile that hops is marked with the time, and one that hasn't moved keeps its mark. Until the ambulance arrives it has four lamps, and each is set to clear just if its cell is empty. | That time passes, where the lamps are drawn, and turning marks and lamps into colors are only tested. |
+| Once the game has been given a press or an order, the autopilot never starts by itself. A press always stops it, and a new press grabs where it lands. The game leaves a round by itself only if it's finished and the autopilot is on. | The ten seconds, and how the page passes on presses and keys, are only tested. |
+| A round that the autopilot has steered counts as helped, until another begins from the start with nothing on the clock. A person's own driving or orders never make it so. Only a finished round that wasn't helped can be entered as a best time. Entering one keeps the faster time, and leaves the other districts alone. | That the clock's time is the one that's entered, saved and shown is only tested. |
+| Each step of a round from the ambulance's first move to its arrival is added to the clock, and none after that is. | That a press or the siren starts the clock sooner, and that the page takes 60 steps a second, are only tested. |
 
 moves.stet defines a hop and an advance, apart from the code that makes them. A field has a history, which only proofs see, and each entry has to be one such move from the last. A round can only add to that history, so a new way to move a tile has to be proved lawful too.
 
@@ -38,7 +43,7 @@ The proofs are about calls that return, and nothing proves that the page never p
 These are also **only tested**:
 - That the hand and the siren steer gaps, that the siren takes 20 seconds to recharge, and that part of the crowd stays frozen.
 - That the districts can be crossed. The autopilot crosses each from two random layouts, and nothing proves that every layout can be.
-- The page's text and controls.
+- The page's text, controls and keys, and that it keeps the round while the GPU is away or the tab is hidden.
 - The picture. Tests look at pixels of the tiles, gaps, ambulance, lamps, route, rings and scenery. None checks the sliding and shivering of tiles, the glow or the beacons, and it has only been seen on a software GPU.
 
 ## The code
