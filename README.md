@@ -3,12 +3,15 @@ An ambulance has to cross a crowd of tiles that's almost solid. A tile can hop i
 
 - **Point** to jiggle the crowd. **Press and drag** to haul a pocket, which gathers the lone gaps that it touches.
 - With a keyboard, Tab to the crowd. The **arrows** point, and holding the **space bar** presses.
-- Bring gaps to the nose until its four lamps are green. The gaps that the ambulance drives into come out behind it, and can be hauled round again.
-- The **siren** (S) sweeps far pockets toward the nose, once in 20 seconds.
-- The clock starts at your first press or siren, or when the ambulance first moves, if that's sooner.
-- There are five districts, with different walls, densities and limits. The browser keeps your best time for each, unless the autopilot helped.
-- The **autopilot** (A) plays with the same hand and siren as you. A press on the crowd takes over from it. While it's on, it goes to the next district six seconds after it arrives.
-- The autopilot also starts by itself, once, ten seconds after the page opens. It doesn't if by then you've pressed on the crowd, sounded the siren, started over, changed district or switched it on yourself. Pointing and zooming don't put it off, and the ten seconds wait while the help is open.
+- **Steer** with W (ahead), Q (left), E (right) and X (back), as the driver sees them, or with the four arrow buttons. The ambulance never turns. Each round begins with ahead, and a heading stays until it's changed. Steering doesn't drop a haul, and does nothing while the help is open or after arrival.
+- Lamps stand along the side that leads: four for ahead or back, and nine for left or right. Bring gaps to them until all are green, and the ambulance moves one cell. Those gaps come out on the opposite side, and can be hauled round again. At a wall or the edge, a lamp is an amber cross, and the ambulance waits.
+- The round ends when the ambulance stands exactly in its bay, from whichever side. **To go** is the fewest moves to there, going round walls and ignoring tiles, so it can rise. The dashed line shows one such way.
+- The **siren** (S) sweeps far pockets toward the side that led when it was sounded, once in 20 seconds.
+- The clock starts at your first press or siren, or when the ambulance first moves in any direction, if that's sooner. Pointing and steering don't start it, and going back to the start doesn't stop it.
+- There are five districts, with different walls, densities and limits. Festival Park, Three Bridges and The Colonnade can't be crossed in a straight line, but no shortest way needs more than 24 sidesteps.
+- The browser keeps one best time for each district, over all of its layouts, unless the autopilot helped. Times from when those three districts were straight aren't shown or compared.
+- The **autopilot** (A) plays with the same hand, steering and siren as you, from wherever the ambulance is. Pressing on the crowd or steering takes over from it. While it's on, it goes to the next district six seconds after it arrives.
+- The autopilot also starts by itself, once, ten seconds after the page opens. It doesn't if by then you've pressed on the crowd, steered, sounded the siren, started over, changed district or switched it on yourself. Pointing and zooming don't put it off, and the ten seconds wait while the help is open.
 - Z zooms in, R starts over, N goes to the next district, and ? pauses and explains.
 
 It's written in Stet, and needs a browser that has WebGPU.
@@ -16,10 +19,6 @@ It's written in Stet, and needs a browser that has WebGPU.
     stet run      # serves it at http://127.0.0.1:8080
     stet prove    # proves the rules
     stet test     # takes a few minutes, since the page's tests draw in software
-
-## Open questions
-- **Should pointing start the clock?** It doesn't, so that a mouse on its way across the page costs nothing. The ambulance can't move off the clock, but a player can jiggle the crowd, or wait, until the gaps lie well.
-- **Should a best time belong to one layout?** Starting over deals a new one, and the times for all of a district's layouts are compared.
 
 ## Its rules
 The brief leaves the limit open. Here a tile's neighbors are the eight cells around it, and walls, the edge and the ambulance count as much as tiles do. The limit is 6 or 5, by district.
