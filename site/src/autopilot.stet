@@ -1,7 +1,7 @@
 // Plays the game with a pointer of its own, and has no more power than a person does. It finds the
 // best pocket, hauls it to the ambulance's nose, and holds it there until it's spent.
 import shading { Vec2, vec2 }
-import ./field { Field, lane_middle }
+import ./field { Field, ambulance_at }
 import ./grid { Spot }
 import ./hand { Touch, approach }
 
@@ -32,11 +32,11 @@ pub fn Autopilot.steer(edit self, field: Field, seconds: F32) -> Touch {
     :gathering => if @waited > gathering_time { @begin(:hauling) }
     :hauling => {
       @at = approach(@at, waypoint(field, @at), hauling_speed * seconds)
-      if @at == drop_point(field) { @begin(:delivering(field.nose)) }
+      if @at == drop_point(field) { @begin(:delivering(nose_of(field))) }
     }
     :delivering(nose) => {
       @at = approach(@at, drop_point(field), hauling_speed * seconds)
-      if field.nose > nose { @begin(:delivering(field.nose)) }
+      if nose_of(field) > nose { @begin(:delivering(nose_of(field))) }
       if @waited > patience { @begin(:reaching(best_pocket(field))) }
     }
   }
@@ -46,11 +46,15 @@ pub fn Autopilot.steer(edit self, field: Field, seconds: F32) -> Touch {
 
 fn Autopilot.begin(edit self, errand: Errand) { (@errand, @waited) = (errand, 0) }
 
-fn drop_point(field: Field) -> Vec2 { vec2(F32(field.nose) + 1, lane_middle) }
+const lane_middle: F32 = 36
+
+fn nose_of(field: Field) -> Int { ambulance_at(field.place).right }
+
+fn drop_point(field: Field) -> Vec2 { vec2(F32(nose_of(field)) + 1, lane_middle) }
 
 // Gaps can't pass through the ambulance, so from behind it the way leads along one side.
 fn waypoint(field: Field, from: Vec2) -> Vec2 {
-  (nose, side) = (F32(field.nose), from.y - lane_middle)
+  (nose, side) = (F32(nose_of(field)), from.y - lane_middle)
   if from.x >= nose { return drop_point(field) }
   beside = lane_middle + (if side < 0 { -4 } else { 4 })
   if side.abs() < 3.5 { vec2(from.x + 2, beside) } else { vec2(nose + 0.5, beside) }

@@ -1,7 +1,7 @@
 // The crowd's restlessness. This only chooses which hops to try, and the field decides which
 // happen.
 import random { Rng }
-import shading { Vec2, exp, vec2 }
+import shading { Vec2, exp }
 import ./field { Field, same_census }
 import ./grid { Heading, Spot, cell_count }
 
@@ -98,7 +98,7 @@ fn Crowd.nudge(edit self, gap: Spot, pull: Vec2) -> Spot {
   if not @field.hop(from, heading.opposite()) { return gap }
 
   mark = @marks[from.index()]
-  lag = lag_after(mark.lag, @age_of(mark)) + vec2(F32(heading.dx), F32(heading.dy))
+  lag = lag_after(mark.lag, @age_of(mark)) + heading.vector()
   @marks[gap.index()] = Mark { moved_at: @time, lag, grain: mark.grain }
   from
 }

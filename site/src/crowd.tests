@@ -1,3 +1,4 @@
+import shading { vec2 }
 import ./district { District }
 
 fn market(seed: Int) -> Crowd { Crowd(District.market.lay_out(seed), seed) }

@@ -1,6 +1,6 @@
 // The places that the ambulance has to cross, one in each round.
 import random
-import ./field { Field, Limit, ambulance_at, finish, lane_top, start }
+import ./field { Field, Limit, ambulance_at, bay, start }
 import ./grid { Block, Spot, cell_count }
 
 // Under a limit of 6, two gaps together can travel. Under 5 it takes a cluster, so those districts
@@ -27,8 +27,8 @@ fn fixture(kind: Kind, left: Int, top: Int, width: Int, height: Int) -> Fixture 
   Fixture { kind, block: Block { left, top, right: left + width, bottom: top + height } }
 }
 
-// It stands back from the finish, so that the last tiles in the way have room to step aside.
-const hospital = fixture(:hospital, finish + 5, lane_top - 8, 9, 20)
+// It stands back from the bay, so that the last tiles in the way have room to step aside.
+const hospital = fixture(:hospital, ambulance_at(bay).right + 5, bay.y - 8, 9, 20)
 
 pub fn District.fixtures(self) -> List<Fixture> {
   var fixtures = match self {
@@ -75,7 +75,7 @@ fn columns() -> List<Fixture> {
 
 // Scatters the district's gaps at random.
 pub fn District.lay_out(self, seed: Int) -> Field {
-  claim result.limit == @limit and result.nose == start
+  claim result.limit == @limit and result.place == start and result.heading == :east
 
   fixtures = @fixtures()
   var walls = Set<Spot>(), open = List<Spot>()

@@ -1,6 +1,6 @@
 test "nothing stands in the lane, or within four cells of it" (district: District) {
-  for x in 0..finish + 4 {
-    for y in lane_top - 4..field.lane_bottom + 4 {
+  for x in 0..118 {
+    for y in 30..42 {
       expect not district.fixtures().any(it => it.block.has(Spot { x, y }))
     }
   }

@@ -1,7 +1,8 @@
 // The rules of the crowd. Any code that changes a Field has to prove that it made one of the moves
 // in moves.stet, so these rules hold whatever the pointer or anything else asks for.
-import ./grid { Block, Heading, Spot, cell_count }
+import ./grid { Block, Heading, Spot, cell_count, height, width }
 import ./moves { Snapshot }
+import ./routes { Course, Routes }
 
 pub type Cell = gap | tile | wall | ambulance
 
@@ -9,43 +10,54 @@ pub type Cell = gap | tile | wall | ambulance
 pub type Limit = Int where 0 <= it <= 7
 
 pub const ambulance_length = 9
-pub const lane_top = 34
-pub const lane_bottom = 38
-pub const lane_middle = F32(lane_top + lane_bottom) / 2
-pub const start = 13
-pub const finish = 114
+pub const ambulance_breadth = 4
 
-// The column just ahead of the ambulance.
-pub type Nose = Int where start <= it <= finish
+// Where the ambulance stands, which is given by its top left cell.
+pub type Place = Spot
+  where 0 <= it.x <= width - ambulance_length and 0 <= it.y <= height - ambulance_breadth
+
+pub const start: Place = Spot { x: 4, y: 34 }
+pub const bay: Place = Spot { x: 105, y: 34 }
 
 // `history` is every arrangement that the cells have had. It's only for proofs, and is never
 // stored.
 pub type Field {
   cells: List<Cell>,
   pub readonly limit: Limit,
-  pub readonly nose: Nose,
+  pub readonly place: Place,
+  pub readonly heading: Heading,
+  pub readonly routes: Routes,
   history: ProofOnly<List<Snapshot>>,
 } where cells.size == cell_count
   // The cells came to be as they are by lawful hops and advances, and in no other way.
-  claim @history.last() == Snapshot { cells: @cells }
+  claim @history.last() == Snapshot { cells: @cells, heading: @heading }
   claim moves.is_lawful(@history, @limit)
   // The ambulance is one whole block, and nothing else shares its cells.
   claim every index in 0..cell_count {
-    (@cells[index] == :ambulance) == ambulance_at(@nose).has(Spot.at_index(index))
+    (@cells[index] == :ambulance) == ambulance_at(@place).has(Spot.at_index(index))
   }
   // The numbers of tiles and gaps never change, and nor does the limit.
   claim every method { same_census(self, old self) and @limit == old @limit }
 
-pub fn ambulance_at(nose: Nose) -> Block {
-  Block { left: nose - ambulance_length, top: lane_top, right: nose, bottom: lane_bottom }
+pub fn ambulance_at(place: Spot) -> Block {
+  (right, bottom) = (place.x + ambulance_length, place.y + ambulance_breadth)
+  Block { left: place.x, top: place.y, right, bottom }
 }
 
-// The ambulance stands at the start, and tiles fill every cell that's left.
+// The ambulance stands at the start, heading ahead, and tiles fill every cell that's left.
 pub fn Field.new(limit: Limit, walls: Set<Spot>, gaps: Set<Spot>) -> Field {
-  claim result.limit == limit and result.nose == start
+  claim result.limit == limit and result.place == start and result.heading == :east
 
   cells = List.filled_by(cell_count, index => first_cell(Spot.at_index(index), walls, gaps))
-  Field { cells, limit, nose: start, history: proof_only([Snapshot { cells }]) }
+  course = Course {
+    walls: cells.map(cell => cell == :wall),
+    length: ambulance_length,
+    breadth: ambulance_breadth,
+  }
+
+  routes = Routes(course, bay)
+  spec first = Snapshot { cells, heading: :east }
+  Field { cells, limit, place: start, heading: :east, routes, history: proof_only([first]) }
 }
 
 fn first_cell(spot: Spot, walls: Set<Spot>, gaps: Set<Spot>) -> Cell {
@@ -137,7 +149,7 @@ pub fn Field.hop(edit self, from: Spot, heading: Heading) -> Bool {
     spot == from or spot == target or @at(spot) == (old self).at(spot)
   }
 
-  claim @nose == old @nose
+  claim @place == old @place and @heading == old @heading
 
   // A hop never traps the tile that makes it, which is free to hop straight back.
   claim every back: Heading {
@@ -154,46 +166,59 @@ pub fn Field.hop(edit self, from: Spot, heading: Heading) -> Bool {
 
   if not @can_hop(from, heading) { return false }
   @cells.swap(from.index(), from.toward(heading).index())
-  spec now = Snapshot { cells: @cells }
-  proof moves.hop_is_move(Snapshot { cells: old @cells }, now, @limit, from, target)
+  spec was = Snapshot { cells: old @cells, heading: @heading }
+  spec now = Snapshot { cells: @cells, heading: @heading }
+  proof moves.hop_is_move(was, now, @limit, from, target)
   @history = proof_only(@history + [now])
   true
 }
 
 // ## The ambulance
 
-pub fn Field.has_arrived(self) -> Bool { @nose == finish }
+pub fn Field.has_arrived(self) -> Bool { @place == bay }
 
-// How many of the cells ahead of the ambulance are empty.
-pub fn Field.clear_ahead(self) -> Int {
-  var clear = 0
-  for y in lane_top..lane_bottom {
-    if @at(Spot { x: @nose, y }) == :gap { clear += 1 }
-  }
+// The fewest moves to the bay, going round walls and ignoring tiles. It's none if they shut it off.
+pub fn Field.moves_to_go(self) -> Int? { @routes.moves_from(@place) }
 
-  clear
+// The cells that have to be empty for the ambulance to move.
+pub fn Field.leading_side(self) -> List<Spot> { ambulance_at(@place).side(@heading) }
+
+pub fn Field.steer(edit self, heading: Heading) {
+  claim @place == old @place and @cells == old @cells
+  claim @heading == if @has_arrived() { old @heading } else { heading }
+
+  if @has_arrived() or heading == @heading { return }
+  @heading = heading
+  @history = proof_only(@history + [Snapshot { cells: @cells, heading }])
 }
 
-// Moves the ambulance on by one cell if the way is clear, which leaves those gaps behind it.
+// Moves the ambulance one cell by its heading if the way is clear, and those gaps come out on the
+// opposite side.
 pub fn Field.advance(edit self) -> Bool {
-  spec is_clear = every y in lane_top..lane_bottom {
-    (old self).at(Spot { x: old @nose, y }) == :gap
+  spec target = (old @place).toward(old @heading)
+  spec is_clear = every spot: Spot {
+    if ambulance_at(target).has(spot) { (old self).at(spot) is :gap | :ambulance }
   }
 
-  claim result == (is_clear and old @nose < finish)
-  claim if result { @nose == old @nose + 1 } else { identical(self, old self) }
+  claim result == (is_clear and old @place != bay)
+  claim if result {
+    @place == target and @heading == old @heading
+  } else {
+    identical(self, old self)
+  }
 
   // Nobody is run over or pushed aside, and no wall is knocked down.
   claim every spot: Spot { (@at(spot) == :tile) == ((old self).at(spot) == :tile) }
   claim every spot: Spot { (@at(spot) == :wall) == ((old self).at(spot) == :wall) }
 
-  if @has_arrived() or @clear_ahead() < lane_bottom - lane_top { return false }
-  for y in lane_top..lane_bottom {
-    ahead = Spot { x: @nose, y }
-    @cells.swap(ahead.index(), ahead.index() - ambulance_length)
+  side = @leading_side()
+  if @has_arrived() or side.any(spot => @at(spot) != :gap) { return false }
+  for spot in side {
+    opposite = spot.shifted(-@heading.dx * ambulance_length, -@heading.dy * ambulance_breadth)
+    @cells.swap(spot.index(), opposite.index())
   }
 
-  @nose += 1
-  @history = proof_only(@history + [Snapshot { cells: @cells }])
+  @place = @place.toward(@heading)
+  @history = proof_only(@history + [Snapshot { cells: @cells, heading: @heading }])
   true
 }

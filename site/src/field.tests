@@ -45,25 +45,93 @@ test "walls never hop, and no tile hops off the edge" {
   expect not edge.hop(Spot { x: 0, y: 0 }, :north) and not edge.hop(Spot { x: 0, y: 0 }, :west)
 }
 
-test "one tile ahead stops the ambulance" {
-  row = each(0..4)
-  rows: List<Str> = List.filled_by(4, y => if y == row { "o" } else { "." })
-  var field = pictured(6, rows, at: Spot { x: start, y: lane_top })
-  expect field.clear_ahead() == 3
-  expect not field.advance()
+const nose = Spot { x: 13, y: 34 }
+
+// The top left cell of each side at the start, and how many columns and rows the side has.
+fn side_at_start(heading: Heading) -> (Spot, Int, Int) {
+  match heading {
+    :east => (nose, 1, 4)
+    :south => (Spot { x: 4, y: 38 }, 9, 1)
+    :west => (Spot { x: 3, y: 34 }, 1, 4)
+    :north => (Spot { x: 4, y: 33 }, 9, 1)
+  }
 }
 
-test "the ambulance leaves behind it the gaps that it drove into" {
-  var field = pictured(6, [".", ".", ".", "."], at: Spot { x: start, y: lane_top })
-  expect field.advance() and field.nose == 14
-  expect field.at(Spot { x: 13, y: 37 }) == :ambulance and field.at(Spot { x: 4, y: 37 }) == :gap
-  expect field.count(:gap) == 4 and not field.advance()
+fn cells_along(heading: Heading) -> List<Spot> {
+  (first, columns, rows) = side_at_start(heading)
+  List.filled_by(columns * rows, k => first.shifted(k % columns, k / columns))
 }
 
-test "the ambulance stops at the finish, though the road is open" {
-  road = ".".repeat(110)
-  var field = pictured(6, [road, road, road, road], at: Spot { x: start, y: lane_top })
+test "one tile or wall on the leading side stops the ambulance, though the other sides are clear" {
+  heading = each(Heading.all)
+  obstacle = each(cells_along(heading))
+  gaps = Set.of(Heading.all.flat_map(cells_along).filter(spot => spot != obstacle))
+  var field = Field(6, if each(true, false) { Set.of([obstacle]) } else { Set() }, gaps)
+  field.steer(heading)
+  expect not field.advance() and field.place == start
+}
+
+test "the gaps that the ambulance drives into come out on the opposite side" (heading: Heading) {
+  var field = Field(6, Set(), Set.of(cells_along(heading)))
+  field.steer(heading)
+  expect field.advance() and field.place == start.toward(heading) and field.heading == heading
+  expect cells_along(heading).all(spot => field.at(spot) == :ambulance)
+  expect field.gaps() == cells_along(heading.opposite()).map(spot => spot.toward(heading))
+  expect field.count(:ambulance) == 36 and not field.advance()
+}
+
+// A field with no tiles at all.
+pub fn deserted(walls: [Spot] = []) -> Field {
+  Field(6, Set.of(walls), Set.of(List.filled_by(cell_count, index => Spot.at_index(index))))
+}
+
+// Returns how many moves it made before it had to stop.
+pub fn drive(edit field: Field, heading: Heading, most: Int = 200) -> Int {
+  field.steer(heading)
   var moves = 0
-  while field.advance() { moves += 1 }
-  expect moves == 101 and field.has_arrived()
+  while moves < most and field.advance() { moves += 1 }
+  moves
+}
+
+test "the ambulance stops in its bay, though the road is open" {
+  var field = deserted()
+  expect drive(edit field, :east) == 101 and field.has_arrived()
+}
+
+test "the ambulance can go to each corner, and waits at the edge" {
+  var field = deserted()
+  legs = [
+    (Heading.west, 4, 105),
+    (:north, 34, 139),
+    (:east, 119, 48),
+    (:south, 68, 48),
+    (:west, 119, 139),
+  ]
+  for (heading, moves, to_go) in legs {
+    expect drive(edit field, heading) == moves and field.moves_to_go() == to_go
+  }
+}
+
+test "the ambulance passes beside its bay, and arrives from any side" (heading: Heading) {
+  var field = deserted()
+  expect drive(edit field, :north, most: 1) == 1 and drive(edit field, :east, most: 101) == 101
+  expect field.moves_to_go() == 1 and not field.has_arrived()
+  expect drive(edit field, :east, most: 1) == 1 and field.moves_to_go() == 2
+
+  way_round: List<(Heading, Int)> = match heading {
+    :east => [(:west, 2), (:south, 1)]
+    :south => [(:west, 1)]
+    :west => [(:south, 1)]
+    :north => [(:south, 2), (:west, 1)]
+  }
+
+  for (leg, most) in way_round { expect drive(edit field, leg, most) == most }
+  expect drive(edit field, heading) == 1 and field.has_arrived() and field.moves_to_go() == 0
+  expect drive(edit field, heading.opposite()) == 0 and field.heading == heading
+}
+
+test "the moves to go lead round walls" {
+  var field = deserted(walls: [Spot { x: 60, y: 35 }])
+  expect field.moves_to_go() == 105
+  expect drive(edit field, :east) == 47 and field.moves_to_go() == 58
 }

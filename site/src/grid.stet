@@ -1,4 +1,4 @@
-// The squares that everything stands on. x runs the way that the ambulance drives, and y runs down.
+// The squares that everything stands on. x runs the way that the ambulance faces, and y runs down.
 import shading { Vec2, vec2 }
 
 pub const width = 128
@@ -8,6 +8,7 @@ pub const cell_count = width * height
 // A spot may be off the grid, as an edge cell's neighbors are.
 pub data Spot { x: Int, y: Int }
 
+// To the ambulance's driver, these are ahead, right, back and left.
 pub table Heading | dx: Int | dy: Int {
   east            | 1       | 0
   south           | 0       | 1
@@ -21,6 +22,8 @@ pub table Heading.opposite(self) -> Heading {
   :west  => :east
   :north => :south
 }
+
+pub fn Heading.vector(self) -> Vec2 { vec2(F32(@dx), F32(@dy)) }
 
 pub fn Spot.is_on_grid(self) -> Bool { 0 <= @x < width and 0 <= @y < height }
 
@@ -50,3 +53,15 @@ pub fn Spot.at_index(index: Int) -> Spot { Spot { x: index % width, y: index / w
 pub data Block { left: Int, top: Int, right: Int, bottom: Int }
 
 pub fn Block.has(self, spot: Spot) -> Bool { @left <= spot.x < @right and @top <= spot.y < @bottom }
+
+pub fn Block.center(self) -> Vec2 { vec2(F32(@left + @right), F32(@top + @bottom)) / 2 }
+
+// The cells that lie along one side of it, just outside.
+pub fn Block.side(self, heading: Heading) -> List<Spot> {
+  match heading {
+    :east => List.filled_by(@bottom - @top, k => Spot { x: @right, y: @top + k })
+    :south => List.filled_by(@right - @left, k => Spot { x: @left + k, y: @bottom })
+    :west => List.filled_by(@bottom - @top, k => Spot { x: @left - 1, y: @top + k })
+    :north => List.filled_by(@right - @left, k => Spot { x: @left + k, y: @top - 1 })
+  }
+}

@@ -1,6 +1,6 @@
 // Which part of the field the canvas shows. The field's units are cells.
 import shading { Camera2d, Vec2, mix, vec2 }
-import ./field { lane_middle }
+import ./field { ambulance_length }
 import ./grid
 
 const field_size = vec2(F32(grid.width), F32(grid.height))
@@ -48,17 +48,15 @@ pub fn Lens.pixel(self) -> F32 { @camera.size.x / @pixels.x }
 // How much of a pixel a shape covers, given the pixel's distance outside the shape.
 pub fn Lens.cover(self, distance: F32) -> F32 { shading.saturate(0.5 - distance / @pixel()) }
 
-// Eases between the two views, and follows the ambulance too gently to jerk at each of its moves.
-pub data Zoom { closeness: F32 = 0, nose: F32 = 0 }
+// Eases between the two views, and follows the ambulance's nose too gently to jerk at each move.
+pub data Zoom { closeness: F32 = 0, nose: Vec2 = vec2(0, field_size.y / 2) }
 
-pub fn Zoom.follow(edit self, nose: F32, is_close_up: Bool, seconds: F32) {
+pub fn Zoom.follow(edit self, ambulance: Vec2, is_close_up: Bool, seconds: F32) {
   @closeness = mix(@closeness, if is_close_up { 1 } else { 0 }, seconds * 6)
-  @nose = mix(@nose, nose, seconds * 2)
+  @nose = @nose.mix(ambulance + vec2(F32(ambulance_length) / 2, 0), seconds * 2)
 }
 
-pub fn Zoom.lens(self, canvas: Vec2) -> Lens {
-  Lens(canvas, closeness: @closeness, subject: vec2(@nose, lane_middle))
-}
+pub fn Zoom.lens(self, canvas: Vec2) -> Lens { Lens(canvas, closeness: @closeness, subject: @nose) }
 
 test "the whole field fits the canvas, in square cells" {
   canvas = each(vec2(1280, 700), vec2(2000, 500), vec2(390, 700), vec2(600, 600))
@@ -79,4 +77,12 @@ test "a close-up is centered on its subject, until it meets the edge" {
   expect (middle.point_under(vec2(0.5, 0.5)) - vec2(50, 36)).length() < 0.01
   edge = Lens(vec2(1300, 740), closeness: 1, subject: vec2(13, 36))
   expect (edge.point_under(vec2(0, 0.5)) - vec2(-1, 36)).length() < 0.01
+}
+
+test "a close-up follows the ambulance in every direction" {
+  ambulance = each(vec2(40, 20), vec2(40, 55), vec2(90, 36))
+  var zoom = Zoom { nose: vec2(64, 36) }
+  for _ in 0..300 { zoom.follow(ambulance, true, 1.0 / 60) }
+  middle = zoom.lens(each(vec2(1300, 740), vec2(370, 650))).point_under(vec2(0.5, 0.5))
+  expect (middle - ambulance - vec2(4.5, 0)).length() < 0.01
 }

@@ -1,10 +1,10 @@
-// The only two ways that a field may change, as the brief gives them. Nothing here runs, and it
-// calls none of field.stet's code, so that a slip there can't be a slip here too.
+// The only three ways that a field may change. Nothing here runs, and it calls none of field.stet's
+// code, so that a slip there can't be a slip here too.
 import ./field { Cell }
-import ./grid { Spot, cell_count, height, width }
+import ./grid { Heading, Spot, cell_count, height, width }
 
-// What's in every cell at one instant.
-pub spec data Snapshot { cells: List<Cell> }
+// What's in every cell at one instant, and which way the ambulance is heading.
+pub spec data Snapshot { cells: List<Cell>, heading: Heading }
 
 pub spec fn Snapshot.at(self, x: Int, y: Int) -> Cell {
   is_inside = @cells.size == cell_count and 0 <= x < width and 0 <= y < height
@@ -20,6 +20,7 @@ spec fn Snapshot.crowding(self, spot: Spot) -> Int {
 // A tile trades places with the gap beside it, and is within the limit at both ends.
 pub spec fn is_hop(was: Snapshot, now: Snapshot, limit: Int, from: Spot, to: Spot) -> Bool {
   (to.x - from.x).abs() + (to.y - from.y).abs() == 1
+    and now.heading == was.heading
     and was.at(from.x, from.y) == :tile
     and now.at(from.x, from.y) == :gap
     and was.at(to.x, to.y) == :gap
@@ -31,11 +32,12 @@ pub spec fn is_hop(was: Snapshot, now: Snapshot, limit: Int, from: Spot, to: Spo
     }
 }
 
-// The ambulance moves one cell east, into cells that were all empty, and leaves gaps behind it.
+// The ambulance moves one cell by its heading, into cells that were all empty, and leaves gaps on
+// the opposite side.
 pub spec fn is_advance(was: Snapshot, now: Snapshot) -> Bool {
-  every spot: Spot {
+  now.heading == was.heading and every spot: Spot {
     (held, holds) = (was.at(spot.x, spot.y), now.at(spot.x, spot.y))
-    if was.at(spot.x - 1, spot.y) == :ambulance {
+    if was.at(spot.x - was.heading.dx, spot.y - was.heading.dy) == :ambulance {
       holds == :ambulance and held is :gap | :ambulance
     } else {
       holds == if held == :ambulance { :gap } else { held }
@@ -43,10 +45,13 @@ pub spec fn is_advance(was: Snapshot, now: Snapshot) -> Bool {
   }
 }
 
+// The heading may change, and nothing moves.
+spec fn is_steering(was: Snapshot, now: Snapshot) -> Bool { now.cells == was.cells }
+
 pub spec fn is_move(was: Snapshot, now: Snapshot, limit: Int) -> Bool {
   opaque
 
-  is_advance(was, now) or any from: Spot {
+  is_steering(was, now) or is_advance(was, now) or any from: Spot {
     any to: Spot { is_hop(was, now, limit, from, to) }
   }
 }

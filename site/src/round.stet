@@ -1,15 +1,15 @@
 // One trip across one district.
-import shading { vec2 }
+import shading { Vec2, vec2 }
 import ./crowd { Crowd, Urge }
 import ./district { District }
-import ./field
+import ./field { ambulance_at }
 import ./hand { Hand, Touch }
 import ./siren { Siren }
 
 // The crowd jostles for this long before a round begins, so that it already has its channels.
 const warm_up_seconds = 30
 
-// The ambulance moves a whole cell at a time, and its picture glides after it, to `shown_nose`.
+// The ambulance moves a whole cell at a time, and its picture glides after it, to `shown_center`.
 // `clock` is the seconds from the first press, siren or advance until the ambulance arrives, and
 // `parked` is the seconds since.
 pub type Round {
@@ -19,7 +19,7 @@ pub type Round {
   pub readonly siren: Siren = Siren {},
   pub readonly clock: F64 = 0,
   pub readonly parked: F32 = 0,
-  pub readonly shown_nose: F32 = F32(field.start),
+  pub readonly shown_center: Vec2 = ambulance_at(field.start).center(),
   has_begun: Bool = false,
 }
   // The page shows the district's limit, so that has to be the one that the tiles obey.
@@ -49,16 +49,21 @@ pub spec fn Round.follows(self, earlier: Round) -> Bool {
 
 // Whether the whole crossing still lies ahead, with nothing on the clock.
 pub spec fn Round.is_fresh(self) -> Bool {
-  @crowd.field.nose == field.start and @clock == 0 and not @has_begun
+  @crowd.field.place == field.start
+    and @crowd.field.heading == :east
+    and @clock == 0
+    and not @has_begun
 }
 
 pub fn Round.has_arrived(self) -> Bool { @crowd.field.has_arrived() }
+
+fn Round.center(self) -> Vec2 { ambulance_at(@crowd.field.place).center() }
 
 pub fn Round.can_sound_siren(self) -> Bool { @siren.is_ready() and not @has_arrived() }
 
 pub fn Round.sound_siren(edit self) {
   if @can_sound_siren() {
-    @siren = Siren { center: vec2(F32(@crowd.field.nose) + 2, field.lane_middle), age: 0 }
+    @siren = Siren { center: @center() + vec2(6.5, 0), age: 0 }
     @has_begun = true
   }
 }
@@ -73,7 +78,7 @@ pub fn Round.step(edit self, touch: Touch?, seconds: F32) {
   // The whole drive is on the clock, and none of the stay at the hospital is.
   claim if old @has_arrived() {
     identical(@clock, old @clock)
-  } else if @crowd.field.nose > field.start {
+  } else if @crowd.field.place != field.start {
     identical(@clock, old @clock + F64(seconds))
   }
 
@@ -83,9 +88,9 @@ pub fn Round.step(edit self, touch: Touch?, seconds: F32) {
   @crowd.jostle(seconds, gap => @hand.urge_at(gap.center()).plus(@siren.urge_at(gap.center())))
 
   // It waits for its picture, so that it doesn't dart across a hollow.
-  if F32(@crowd.field.nose) - @shown_nose < 0.3 { _ = @crowd.advance() }
-  @shown_nose += (F32(@crowd.field.nose) - @shown_nose) * min(seconds * 7, 1)
+  if (@center() - @shown_center).length() < 0.3 { _ = @crowd.advance() }
+  @shown_center += (@center() - @shown_center) * min(seconds * 7, 1)
 
-  if @hand.is_closed or @crowd.field.nose > field.start { @has_begun = true }
+  if @hand.is_closed or @crowd.field.place != field.start { @has_begun = true }
   if was_parked { @parked += seconds } else if @has_begun { @clock += F64(seconds) }
 }

@@ -55,13 +55,13 @@ test "gaps that are brought to its nose move the ambulance" {
   var round = Round(:market, 1)
   round.drag(vec2(70, 36), vec2(14, 36), 7)
   round.hold(Touch { at: vec2(15, 36), is_pressed: true }, 2)
-  expect round.crowd.field.nose >= field.start + 2
+  expect round.crowd.field.place.x >= field.start.x + 2
 }
 
 test "left alone, the ambulance is stuck" {
   var round = Round(:market, 1)
   round.hold(none, 20)
-  expect round.crowd.field.nose == field.start
+  expect round.crowd.field.place == field.start
 }
 
 test "a closed hand trails after a pointer that darts away, and an open one keeps up" {
@@ -85,7 +85,7 @@ test "the clock starts at the first press, and then runs whatever the hand does"
 test "the clock starts when the ambulance moves, even if nobody has pressed" {
   var round = Round(:park, 6)
   round.hold(Touch { at: vec2(22, 36), is_pressed: false }, 3)
-  expect round.crowd.field.nose > field.start
+  expect round.crowd.field.place.x > field.start.x
   expect round.clock > 1
 }
 

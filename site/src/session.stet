@@ -96,7 +96,7 @@ pub fn lose_keys() {
 
 fn follow_arrows(lens: Lens, seconds: F32) {
   var way = Vec2.zero()
-  for heading in @held_arrows { way += vec2(F32(heading.dx), F32(heading.dy)) }
+  for heading in @held_arrows { way += heading.vector() }
   if edit @pointer is some(keys) and keys.id == keyboard_id {
     speed = if keys.is_pressed { hand.hauling_speed } else { keyboard_speed }
     moved = keys.uv + way.normalize_or_zero() * (speed * seconds) / lens.span()
@@ -138,7 +138,7 @@ pub fn play(canvas: HTMLCanvasElement) {
       follow_arrows(lens, F32(step_seconds))
       touch = @pointer.map(it => Touch { at: lens.point_under(it.uv), is_pressed: it.is_pressed })
       game.step(touch, F32(step_seconds))
-      zoom.follow(game.round.shown_nose, @is_close_up, F32(step_seconds))
+      zoom.follow(game.round.shown_center, @is_close_up, F32(step_seconds))
       unspent -= step_seconds
     }
 

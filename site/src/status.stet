@@ -1,6 +1,6 @@
 // What the page says about the game.
 import ./district { District }
-import ./field { finish }
+import ./field
 import ./game { Game }
 import ./hand
 
@@ -37,7 +37,7 @@ pub fn Status.of(game: Game) -> Status {
   (round, crowd) = (game.round, game.round.crowd)
   Status {
     district: round.district,
-    cells_to_go: finish - crowd.field.nose,
+    cells_to_go: crowd.field.moves_to_go() else panic("every district has a way to its bay"),
     seconds: round.clock.floor().to_int_clamped(0, 1_000_000),
     tiles: crowd.field.count(:tile),
     gaps: crowd.field.count(:gap),
@@ -58,7 +58,7 @@ fn advice_for(game: Game) -> Advice {
     return :frozen
   }
 
-  if round.crowd.field.nose > field.start { :recycle } else { :deliver }
+  if round.crowd.field.place != field.start { :recycle } else { :deliver }
 }
 
 pub fn as_clock(seconds: Int) -> Text { "{seconds / 60}:{(seconds % 60).zero_pad(2)}" }

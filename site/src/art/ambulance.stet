@@ -2,13 +2,13 @@
 import shading {
   Quad, Rgb, Rgba, Vec2, direction, exp, fract, gray, rgb, saturate, sin, smoothstep, vec2,
 }
-import ../field { Field, ambulance_length, finish, lane_bottom, lane_middle, lane_top }
-import ../grid { Spot }
+import ../field { Field, ambulance_at, ambulance_breadth, ambulance_length }
 import ../lens { Lens }
 import ../round { Round }
 import ./shapes { box, outline }
 
-const half_size = vec2(F32(ambulance_length), F32(lane_bottom - lane_top)) / 2
+const half_size = vec2(F32(ambulance_length), F32(ambulance_breadth)) / 2
+const bay_center = ambulance_at(field.bay).center()
 const paint_red = rgb(1.1, 0.02, 0.02)
 const beacon_red = rgb(1, 0.04, 0.05)
 const beacon_blue = rgb(0.04, 0.25, 1)
@@ -19,10 +19,7 @@ const beacon_x: F32 = 1.5
 pub data Ambulance { center: Vec2, time: F32 }
 
 pub fn Ambulance.of(round: Round) -> Ambulance {
-  Ambulance {
-    center: vec2(round.shown_nose - half_size.x, lane_middle),
-    time: F32(round.crowd.time),
-  }
+  Ambulance { center: round.shown_center, time: F32(round.crowd.time) }
 }
 
 pub fn Ambulance.quad(self) -> Quad { Quad.rectangle(@center, half_size * 2 + 2, 0) }
@@ -74,10 +71,10 @@ pub fn Ambulance.light_at(self, point: Vec2) -> Rgb {
 
 // A dashed line from the ambulance to the bay where it will stop.
 pub fn Ambulance.route_at(self, point: Vec2, lens: Lens) -> F32 {
-  bay = box(point - vec2(F32(finish) - half_size.x, lane_middle), half_size, 0.2)
-  is_ahead = @center.x + half_size.x + 2 < point.x < F32(finish - ambulance_length)
+  bay = box(point - bay_center, half_size, 0.2)
+  is_ahead = @center.x + half_size.x + 2 < point.x < bay_center.x - half_size.x
   is_dash = is_ahead and fract(point.x / 3) < 0.4
-  line = if is_dash { lens.cover(outline(point.y - lane_middle, 0.16)) * 0.4 } else { 0 }
+  line = if is_dash { lens.cover(outline(point.y - bay_center.y, 0.16)) * 0.4 } else { 0 }
   max(line, lens.cover(outline(bay, 0.22)))
 }
 
@@ -85,17 +82,14 @@ pub fn Ambulance.route_at(self, point: Vec2, lens: Lens) -> F32 {
 pub data Marker { center: Vec2, is_clear: Bool }
 
 pub fn markers(field: Field) -> List<Marker> {
-  // There's a lamp for each cell ahead, and it's green just if that cell is empty.
-  claim result.size == if field.has_arrived() { 0 } else { 4 }
-  claim every row, lamp in result {
-    lamp.is_clear == (field.at(Spot { x: field.nose, y: lane_top + row }) == :gap)
-  }
+  // There's a lamp for each cell of the leading side, and it's green just if that cell is empty.
+  claim result.size
+    == if field.has_arrived() { 0 } else if field.heading is :east | :west { 4 } else { 9 }
+  claim every k, lamp in result { lamp.is_clear == (field.at(field.leading_side()[k]) == :gap) }
 
   if field.has_arrived() { return [] }
-  List.filled_by(lane_bottom - lane_top, row => {
-    spot = Spot { x: field.nose, y: lane_top + row }
-    Marker { center: spot.center(), is_clear: field.at(spot) == :gap }
-  })
+  field.leading_side()
+    .map(spot => Marker { center: spot.center(), is_clear: field.at(spot) == :gap })
 }
 
 pub fn Marker.quad(self) -> Quad { Quad.square(@center, 0.6) }

@@ -1,6 +1,6 @@
 // Shows where the crowd is being stirred, and greets the ambulance when it arrives.
-import shading { Quad, Rgb, Rgba, Vec2, fract, mix, rgb, smoothstep, vec2 }
-import ../field { finish, lane_middle }
+import shading { Quad, Rgb, Rgba, Vec2, fract, mix, rgb, smoothstep }
+import ../field { ambulance_at, bay }
 import ../hand { Hand, reach }
 import ../lens { Lens }
 import ../siren { Siren }
@@ -8,6 +8,7 @@ import ./shapes { outline }
 
 const mint = rgb(0.25, 1.3, 1.1)
 const siren_blue = rgb(0.08, 0.35, 1.6)
+const bay_center = ambulance_at(bay).center()
 
 pub fn hand_quad(hand: Hand) -> Quad {
   Quad.square(hand.at, max(reach, (hand.goal - hand.at).length()) + 1)
@@ -42,7 +43,7 @@ pub fn siren_color(wave: Siren, point: Vec2, lens: Lens) -> Rgba {
 
 // When the ambulance arrives, three green waves spread from its bay across the crowd.
 pub fn welcome_at(point: Vec2, parked: F32) -> Rgb {
-  passed = parked * 45 - (point - vec2(F32(finish) - 4, lane_middle)).length()
+  passed = parked * 45 - (point - bay_center).length()
   wave = fract(passed / 30)
   is_passing = 0 < passed < 90
   rgb(0.03, 1.1, 0.4)

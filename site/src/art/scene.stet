@@ -3,7 +3,6 @@ import browser
 import gpu
 import graphics { Frame, RenderPass }
 import shading { Quad, black, exp, rgb, vec2 }
-import ../field { lane_middle }
 import ../grid
 import ../lens { Lens }
 import ../round { Round }
@@ -87,7 +86,7 @@ fn draw_scenery(edit pass: RenderPass, round: Round, light: Glow, lens: Lens) {
 
 fn draw_ambulance(edit pass: RenderPass, round: Round, lens: Lens) {
   vehicles = gpu.Buffer.of([Ambulance.of(round)])
-  lane = Quad.rectangle(vec2(F32(grid.width) / 2, lane_middle), vec2(F32(grid.width), 6), 0)
+  lane = Quad.rectangle(vec2(F32(grid.width) / 2, 36), vec2(F32(grid.width), 6), 0)
   quads.draw(
     edit pass,
     vehicles,
