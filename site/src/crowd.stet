@@ -112,6 +112,8 @@ fn choose_heading(roll: F32, pull: Vec2) -> Heading {
   }
 }
 
+pub fn Crowd.steer(edit self, heading: Heading) { @field.steer(heading) }
+
 pub fn Crowd.advance(edit self) -> Bool { @field.advance() }
 
 // Whether any tile in this circle has moved in the last second.

@@ -1,5 +1,6 @@
 // The rules of the crowd. Any code that changes a Field has to prove that it made one of the moves
 // in moves.stet, so these rules hold whatever the pointer or anything else asks for.
+import shading { Vec2, vec2 }
 import ./grid { Block, Heading, Spot, cell_count, height, width }
 import ./moves { Snapshot }
 import ./routes { Course, Routes }
@@ -182,6 +183,12 @@ pub fn Field.moves_to_go(self) -> Int? { @routes.moves_from(@place) }
 
 // The cells that have to be empty for the ambulance to move.
 pub fn Field.leading_side(self) -> List<Spot> { ambulance_at(@place).side(@heading) }
+
+// The point that's this far out from the middle of the leading side.
+pub fn Field.lead_point(self, cells: F32) -> Vec2 {
+  half_size = vec2(F32(ambulance_length), F32(ambulance_breadth)) / 2
+  ambulance_at(@place).center() + @heading.vector() * (half_size + cells)
+}
 
 pub fn Field.steer(edit self, heading: Heading) {
   claim @place == old @place and @cells == old @cells

@@ -1,6 +1,7 @@
 // One round after another, and whose hand is on the crowd.
 import ./autopilot { Autopilot }
 import ./district { District }
+import ./grid { Heading }
 import ./hand { Touch }
 import ./round { Round }
 
@@ -13,7 +14,7 @@ const seconds_at_hospital: F32 = 6
 const seconds_before_siren: F64 = 8
 
 // `press` comes at the start of each press on the crowd, which may be over before the next step.
-pub type Order = begin(District) | sound_siren | toggle_autopilot | press
+pub type Order = begin(District) | steer(Heading) | sound_siren | toggle_autopilot | press
 
 // `unattended` is the seconds since the page opened, until the first press or order. `was_helped`
 // says whether the autopilot has driven any of this round.
@@ -59,15 +60,23 @@ pub fn Game.obey(edit self, order: Order) {
   claim @is_on_autopilot() == match order {
     :toggle_autopilot => not old @is_on_autopilot()
     :press => false
+    :steer(_) => old @is_on_autopilot() and old @round.has_arrived()
     else => old @is_on_autopilot()
   }
 
   // A new press never inherits the last hold.
   claim if order is :press { not @round.hand.is_closed }
 
+  // Steering sets the heading until the ambulance arrives, and never drops a haul.
+  claim if order is :steer(heading) {
+    identical(@round.hand, old @round.hand)
+      and (@round.crowd.field.heading == heading or old @round.has_arrived())
+  }
+
   @unattended = none
   match order {
     :begin(district) => @begin(district)
+    :steer(heading) => @take_wheel(heading)
     :sound_siren => @round.sound_siren()
     :toggle_autopilot => if @is_on_autopilot() { @autopilot = none } else { @engage_autopilot() }
     :press => @take_over()
@@ -77,6 +86,12 @@ pub fn Game.obey(edit self, order: Order) {
 fn Game.take_over(edit self) {
   @autopilot = none
   @round.press()
+}
+
+fn Game.take_wheel(edit self, heading: Heading) {
+  if @round.has_arrived() { return }
+  @autopilot = none
+  @round.steer(heading)
 }
 
 fn Game.begin(edit self, district: District) {
@@ -105,7 +120,8 @@ pub fn Game.step(edit self, touch: Touch?, seconds: F32) {
       or (old @round.hand.is_closed and not old @is_on_autopilot())
   }
 
-  // A person's own driving never counts as help.
+  // A person's heading stays as they set it, and their own driving never counts as help.
+  claim @is_on_autopilot() or @round.crowd.field.heading == old @round.crowd.field.heading
   claim @is_on_autopilot() or @was_helped == old @was_helped
 
   if touch?.is_pressed == true {

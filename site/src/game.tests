@@ -34,8 +34,13 @@ test "a press that takes over in the middle of a haul grabs where it lands" {
 }
 
 test "after any order, the autopilot no longer starts by itself" {
-  orders: List<Order> =
-    each([:begin(:market)], [:sound_siren], [:press], [:toggle_autopilot, :toggle_autopilot])
+  orders: List<Order> = each(
+    [:begin(:market)],
+    [:sound_siren],
+    [:press],
+    [:steer(:east)],
+    [:toggle_autopilot, :toggle_autopilot],
+  )
   var game = Game()
   for order in orders { game.obey(order) }
   game.hold(none, 25)
@@ -78,4 +83,33 @@ test "a round that the autopilot has driven counts as helped, and the next begin
   game.obey(:begin(:park))
   game.hold(press, 1)
   expect not game.was_helped
+}
+
+test "steering takes over from the autopilot, and the round still counts as helped" {
+  var game = Game()
+  game.obey(:toggle_autopilot)
+  game.hold(none, 3)
+  game.obey(:steer(:north))
+  game.hold(none, 1)
+  expect not game.is_on_autopilot() and game.was_helped and not game.round.hand.is_closed
+  expect game.round.crowd.field.heading == :north
+}
+
+test "a haul goes on through a change of heading, and the next round begins heading ahead" {
+  var game = Game()
+  game.hold(press, 1)
+  game.obey(:steer(:south))
+  game.hold(Touch { at: vec2(100, 10), is_pressed: true }, 1)
+  expect (game.round.hand.at.x - 72).abs() < 0.01 and game.round.crowd.field.heading == :south
+  game.obey(:begin(:market))
+  expect game.round.crowd.field.heading == :east
+}
+
+test "after arrival, steering doesn't even stop the autopilot" {
+  set_time_limit(2m)
+  var game = Game()
+  game.play_to_hospital()
+  heading = game.round.crowd.field.heading
+  game.obey(:steer(heading.opposite()))
+  expect game.is_on_autopilot() and game.round.crowd.field.heading == heading
 }

@@ -1,8 +1,9 @@
 // One trip across one district.
-import shading { Vec2, vec2 }
+import shading { Vec2 }
 import ./crowd { Crowd, Urge }
 import ./district { District }
 import ./field { ambulance_at }
+import ./grid { Heading }
 import ./hand { Hand, Touch }
 import ./siren { Siren }
 
@@ -26,10 +27,14 @@ pub type Round {
   claim @crowd.field.limit == @district.limit
   // Only an ambulance that has arrived is ever parked.
   claim @has_arrived() or @parked == 0
+  // The ambulance never leaves its start off the clock, and going back there doesn't stop the
+  // clock.
+  claim @has_begun or @crowd.field.place == field.start
+  claim every method { @has_begun or not old @has_begun }
   // Whatever the player does, the numbers of tiles and gaps never change during a round.
   claim every method { field.same_census(@crowd.field, old @crowd.field) }
   // Every hop obeys the limit at both ends, even under the pointer, and the ambulance advances only
-  // into empty cells. Nothing else moves anything.
+  // by its heading, into empty cells. Nothing else moves anything.
   claim every method { @crowd.field.follows(old @crowd.field) }
 
 pub fn Round.new(district: District, seed: Int) -> Round {
@@ -63,9 +68,18 @@ pub fn Round.can_sound_siren(self) -> Bool { @siren.is_ready() and not @has_arri
 
 pub fn Round.sound_siren(edit self) {
   if @can_sound_siren() {
-    @siren = Siren { center: @center() + vec2(6.5, 0), age: 0 }
+    @siren = Siren { center: @crowd.field.lead_point(2), age: 0 }
     @has_begun = true
   }
+}
+
+pub fn Round.steer(edit self, heading: Heading) {
+  claim @crowd.field.heading == if @has_arrived() { old @crowd.field.heading } else { heading }
+
+  // It doesn't start the clock, drop a haul or redirect the siren's wave.
+  claim identical(self, Round { ..old self, crowd: @crowd })
+
+  @crowd.steer(heading)
 }
 
 // The hand lets go of whatever it held, so that it closes again wherever this press is.
@@ -78,9 +92,15 @@ pub fn Round.step(edit self, touch: Touch?, seconds: F32) {
   // The whole drive is on the clock, and none of the stay at the hospital is.
   claim if old @has_arrived() {
     identical(@clock, old @clock)
-  } else if @crowd.field.place != field.start {
+  } else if old @has_begun or @crowd.field.place != old @crowd.field.place {
     identical(@clock, old @clock + F64(seconds))
   }
+
+  // The heading stays, and the ambulance goes at most one cell that way.
+  spec place = old @crowd.field.place
+  spec heading = old @crowd.field.heading
+  claim @crowd.field.heading == heading
+  claim @crowd.field.place == place or @crowd.field.place == place.toward(heading)
 
   was_parked = @has_arrived()
   @hand.follow(touch, seconds)

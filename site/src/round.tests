@@ -1,4 +1,6 @@
-import shading { Vec2 }
+import shading { vec2 }
+import ./field { Field, deserted, drive, start }
+import ./grid { Block, Spot }
 
 const tick: F32 = 1.0 / 60
 
@@ -55,13 +57,13 @@ test "gaps that are brought to its nose move the ambulance" {
   var round = Round(:market, 1)
   round.drag(vec2(70, 36), vec2(14, 36), 7)
   round.hold(Touch { at: vec2(15, 36), is_pressed: true }, 2)
-  expect round.crowd.field.place.x >= field.start.x + 2
+  expect round.crowd.field.place.x >= start.x + 2
 }
 
 test "left alone, the ambulance is stuck" {
   var round = Round(:market, 1)
   round.hold(none, 20)
-  expect round.crowd.field.place == field.start
+  expect round.crowd.field.place == start
 }
 
 test "a closed hand trails after a pointer that darts away, and an open one keeps up" {
@@ -85,7 +87,7 @@ test "the clock starts at the first press, and then runs whatever the hand does"
 test "the clock starts when the ambulance moves, even if nobody has pressed" {
   var round = Round(:park, 6)
   round.hold(Touch { at: vec2(22, 36), is_pressed: false }, 3)
-  expect round.crowd.field.place.x > field.start.x
+  expect round.crowd.field.place.x > start.x
   expect round.clock > 1
 }
 
@@ -115,4 +117,87 @@ test "the siren takes twenty seconds to recharge" {
   expect not round.can_sound_siren() and round.siren.urge_at(vec2(15, 36)) == Urge {}
   round.hold(none, 2)
   expect round.can_sound_siren()
+}
+
+// A round that has come to this field, whose limit has to be the district's.
+pub fn round_on(take field: Field, district: District = :market) -> Round {
+  (shown_center, has_begun) = (ambulance_at(field.place).center(), field.place != start)
+  Round { district, crowd: Crowd(field, 1), shown_center, has_begun }
+}
+
+// A solid crowd but for these gaps. It's under the park's limit, where a line of gaps is frozen.
+fn round_with_gaps(gaps: Block) -> Round {
+  spots = List.filled_by(grid.cell_count, index => Spot.at_index(index)).filter(it => gaps.has(it))
+  round_on(Field(5, Set(), Set.of(spots)), district: :park)
+}
+
+test "heading left, eight gaps of nine aren't enough, and the ninth moves the ambulance" {
+  var short = round_with_gaps(Block { left: 4, top: 33, right: 12, bottom: 34 })
+  short.steer(:north)
+  short.step(none, tick)
+  expect short.crowd.field.place == start and short.crowd.field.moves_to_go() == 101
+
+  var round = round_with_gaps(Block { left: 4, top: 33, right: 13, bottom: 34 })
+  tiles = round.crowd.field.count(:tile)
+  round.steer(:north)
+  round.step(none, tick)
+  expect round.crowd.field.place == Spot { x: 4, y: 33 } and round.crowd.field.moves_to_go() == 102
+  expect round.crowd.field.gaps() == List.filled_by(9, k => Spot { x: 4 + k, y: 37 })
+  expect round.crowd.field.count(:tile) == tiles
+}
+
+fn Round.step_until(edit self, to_go: Int) {
+  while @crowd.field.moves_to_go() != to_go { @step(none, tick) }
+}
+
+test "steering leaves the clock stopped, backing up starts it, and returning doesn't stop it" {
+  var stuck = Round(:market, 1)
+  stuck.steer(:west)
+  stuck.hold(none, 2)
+  expect stuck.clock == 0
+
+  var round = round_on(deserted())
+  round.steer(:west)
+  round.step_until(102)
+  expect round.clock > 0
+  round.steer(:east)
+  round.step_until(101)
+  before = round.clock
+  round.step(none, tick)
+  expect round.crowd.field.place == start and round.clock > before
+
+  round.steer(:west)
+  round.hold(none, 3)
+  expect round.crowd.field.place == Spot { x: 0, y: 34 } and round.crowd.field.moves_to_go() == 105
+}
+
+test "a sidestep into the bay ends the round, and then steering does nothing and the clock stands" {
+  var beside = deserted()
+  _ = drive(edit beside, :north, most: 1)
+  _ = drive(edit beside, :east, most: 101)
+  var round = round_on(beside)
+  round.steer(:south)
+  expect not round.has_arrived()
+  round.step(none, tick)
+  expect round.has_arrived()
+
+  clock = round.clock
+  round.steer(:east)
+  round.hold(none, 2)
+  expect round.has_arrived() and round.crowd.field.heading == :south and round.clock == clock
+}
+
+test "the siren closes on the middle of the side that led when it was sounded" {
+  (heading, center) = each(
+    (Heading.east, vec2(15, 36)),
+    (Heading.south, vec2(8.5, 40)),
+    (Heading.west, vec2(2, 36)),
+    (Heading.north, vec2(8.5, 32)),
+  )
+  var round = Round(:market, 1)
+  round.steer(heading)
+  round.sound_siren()
+  round.steer(heading.opposite())
+  round.hold(none, 1)
+  expect round.siren.center == center
 }

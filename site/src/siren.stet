@@ -1,11 +1,11 @@
 // The siren makes a wide ring of the crowd step back from the ambulance. The ring closes in on the
-// nose, and sweeps along whatever gaps have room to move.
+// leading side, and sweeps along whatever gaps have room to move.
 import shading { Vec2, saturate, smoothstep }
 import ./crowd { Urge }
 
 pub const recharge_seconds: F32 = 20
 
-// In cells. The wave begins `range` from the nose, and reaches `depth` to each side of its crest.
+// In cells. The wave begins `range` from its center, and reaches `depth` to each side of its crest.
 pub const depth: F32 = 7
 pub const range: F32 = 44
 const speed: F32 = 11
