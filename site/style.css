@@ -58,7 +58,21 @@ html, body { height: 100%; overflow: hidden; }
 /* The button fills from the left as the siren recharges. */
 .siren { background: linear-gradient(#2459d8, #2459d8) no-repeat #141b30; color: white; }
 
-.advice { flex: 1; font-size: 0.9375rem; color: var(--foreground); }
+.steering { display: flex; gap: 0.25rem; }
+.steering button { background: #141b30; touch-action: none; }
+.steering [aria-pressed="true"] { background: var(--primary); color: var(--primary-foreground); }
+
+/* The advice has room for two lines, so that the field doesn't jump when it changes. */
+.advice {
+  flex: 1;
+  display: grid;
+  align-items: center;
+  height: 2.5rem;
+  font-size: 0.9375rem;
+  line-height: 1.25rem;
+  color: var(--foreground);
+}
+
 .legend { display: flex; align-items: center; gap: 0.5rem; }
 
 .ramp {
@@ -77,11 +91,11 @@ html, body { height: 100%; overflow: hidden; }
   .word, .legend { display: none; }
 }
 
-/* The advice has room for two lines, so that the field doesn't jump when it changes. */
 @media (max-width: 900px) {
   .game > header, .game > footer { column-gap: 0.75rem; padding: 0.25rem 0.75rem; }
   .game h1 { position: absolute; clip-path: inset(50%); }
-  .advice { display: grid; align-items: center; height: 2.5rem; font-size: 0.875rem; line-height: 1.25rem; }
+  .advice { font-size: 0.875rem; }
+  .census { max-width: 9rem; }
 }
 
 @media (max-width: 600px) {
@@ -89,5 +103,6 @@ html, body { height: 100%; overflow: hidden; }
   .controls { flex: 1; min-width: 0; gap: 0; }
   .controls select { flex: 1; min-width: 0; }
   .game > footer { justify-content: center; text-align: center; }
-  .advice { flex-basis: 100%; }
+  .advice, .census { flex-basis: 100%; max-width: none; }
+  .steering button { width: 4rem; }
 }

@@ -1,17 +1,23 @@
-// The page: the field, with the score above it and a key to its colors below.
+// The page: the field, with the score above it and the steering and a key to its colors below.
 import browser
 import icons { Icon }
 import widgets/shortcuts { Command }
 import widgets/tooltips
 import ./district { District }
+import ./grid { Heading }
 import ./help { Help }
+import ./lens
 import ./records
 import ./session
 import ./status { Status, as_clock }
 
-type Control = siren | autopilot | close_up | restart | next | help
+type Control = steer(Heading) | siren | autopilot | close_up | restart | next | help
 
 const commands: List<Command<Control>> = [
+  Command { id: :steer(:east), label: "Steer ahead", keys: "w" },
+  Command { id: :steer(:north), label: "Steer left", keys: "q" },
+  Command { id: :steer(:south), label: "Steer right", keys: "e" },
+  Command { id: :steer(:west), label: "Steer back", keys: "x" },
   Command { id: :siren, label: "Sound the siren", keys: "s" },
   Command { id: :autopilot, label: "Turn the autopilot on or off", keys: "a" },
   Command { id: :close_up, label: "Zoom in or out", keys: "z" },
@@ -25,6 +31,7 @@ var listener = shortcuts.Listener()
 fn use(control: Control) {
   now = session.latest else return
   match control {
+    :steer(heading) => session.steer(heading)
     :siren => session.give(:sound_siren)
     :autopilot => session.give(:toggle_autopilot)
     :close_up => session.toggle_close_up()
@@ -68,7 +75,10 @@ view Page() {
       if session.latest is some(now) and now.cells_to_go == 0 { <Arrival now={now}/> }
     </div>
     <footer>
-      if session.latest is some(now) { <Key now={now}/> }
+      if session.latest is some(now) {
+        <Steering now={now}/>
+        <Key now={now}/>
+      }
     </footer>
     if session.is_paused and session.latest is some(now) {
       <Help limit={now.district.limit} on.close={session.set_paused(false)}>
@@ -101,7 +111,7 @@ view Controls(now: Status) {
       aria-label="Siren"
       disabled={not now.can_sound_siren}
       style.background-size="{now.siren_percent}% 100%"
-      data-tip="Sweep pockets toward the nose"
+      data-tip="Sweep pockets toward the lamps"
       data-tip-keys="S"
       on.click={use(:siren)}
     >
@@ -132,6 +142,35 @@ view Controls(now: Status) {
       <Icon name={icons.circle_question_mark}/>
     </IconButton>
   </div>
+}
+
+view Steering(now: Status) {
+  <div class="steering" role="group" aria-label="Steering">
+    <SteeringButton label="Left" data-tip-keys="Q" heading={:north} now={now}/>
+    <SteeringButton label="Ahead" data-tip-keys="W" heading={:east} now={now}/>
+    <SteeringButton label="Right" data-tip-keys="E" heading={:south} now={now}/>
+    <SteeringButton label="Back" data-tip-keys="X" heading={:west} now={now}/>
+  </div>
+}
+
+// It acts as soon as it's touched, since a browser gives no click for a second finger. It leaves
+// the focus where it is, since the space bar's haul would end if the crowd lost it.
+view SteeringButton(label: Str, heading: Heading, now: Status, ...button) {
+  <IconButton
+    label={label}
+    aria-pressed={now.heading == heading}
+    on.pointerdown={if event.button == 0 { session.steer(heading) }}
+    on.mousedown={event.prevent_default()}
+    on.click={session.steer(heading)}
+    ...
+  >
+    match lens.on_screen(heading, session.is_turned) {
+      :east => <Icon name={icons.arrow_right}/>
+      :south => <Icon name={icons.arrow_down}/>
+      :west => <Icon name={icons.arrow_left}/>
+      :north => <Icon name={icons.arrow_up}/>
+    }
+  </IconButton>
 }
 
 view IconButton(label: Str, children: view(), ...button) {

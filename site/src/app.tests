@@ -1,7 +1,7 @@
 import shading { Vec2, vec2 }
 import test_tabs { BrowserTab, TestColor, css, open_blank_tab, open_tab, wait }
 import ./district { District }
-import ./grid { Spot, cell_count }
+import ./grid { Heading, Spot, cell_count }
 import ./round { Round }
 
 with test_tabs
@@ -165,7 +165,7 @@ test "the first screen gives the score, the census and what to do" {
   tab = open_game()
   expect score(tab) == ["101", "0:00"]
   expect tab.texts(css(".census")) == ["8,474 tiles · 334 gaps · at most 6 neighbors"]
-  expect advice(tab) == "Press on a glowing pocket, and drag it to the ambulance’s nose."
+  expect advice(tab) == "Press on a glowing pocket, and drag it to the ambulance’s lamps."
 }
 
 test "every district shows its own census, and its limit both there and in the help" {
@@ -201,7 +201,7 @@ test "gaps that are dragged to the nose move the ambulance, and the census stays
   expect nose(tab) >= 16 and score(tab)[1] == "0:08"
   expect is_red(color_of(tab, vec2(nose(tab) - 6, 36)))
   expect tab.texts(css(".census")) == ["8,474 tiles · 334 gaps · at most 6 neighbors"]
-  expect advice(tab).contains("come out behind it")
+  expect advice(tab).contains("come out on the far side")
 
   tab.pointer_up()
   tab.press("r")
@@ -395,11 +395,19 @@ test "a finger that lands just as another lifts grabs where it lands" {
 fn haul_round(tab: BrowserTab) {
   x = nose(tab)
   tab.press("s")
-  point_to(tab, vec2(x - 11, 36))
+  haul(
+    tab,
+    [vec2(x - 11, 36), vec2(x - 9, 40), vec2(x, 40), vec2(x + 2, 36), vec2(x + 5, 36)],
+    700ms,
+  )
+}
+
+fn haul(tab: BrowserTab, stops: [Vec2], time_for_each: Duration) {
+  point_to(tab, stops[0])
   tab.pointer_down()
-  for stop in [vec2(x - 11, 36), vec2(x - 9, 40), vec2(x, 40), vec2(x + 2, 36), vec2(x + 5, 36)] {
+  for stop in stops {
     point_to(tab, stop)
-    wait(700ms)
+    wait(time_for_each)
   }
 
   tab.pointer_up()
@@ -517,7 +525,7 @@ test "every shortcut acts once, wherever the focus is and however long it's held
   set_time_limit(5m)
   tab = open_game()
   controls: List<Text> = [
-    "District", "Siren", "Autopilot", "Close-up", "Start over", "How it works",
+    "District", "Siren", "Autopilot", "Close-up", "Start over", "How it works", "Back",
   ]
   for place in controls + [css("canvas")] {
     for command in commands {
@@ -527,6 +535,7 @@ test "every shortcut acts once, wherever the focus is and however long it's held
       hold_key(tab, command.keys)
 
       match command.id {
+        :steer(heading) => expect shown_heading(tab) == [button_for(heading)]
         :siren => expect tab.is_disabled("Siren")
         :autopilot => expect is_on(tab, "Autopilot") != was_on_autopilot
         :close_up => expect is_on(tab, "Close-up") != was_close_up
@@ -604,4 +613,145 @@ test "the space bar takes over, and the hand opens when it's let go or the focus
   tab.press("a")
   wait(200ms)
   expect is_on(tab, "Autopilot")
+}
+
+table button_for(heading: Heading) -> Text {
+  :east  => "Ahead"
+  :south => "Right"
+  :west  => "Back"
+  :north => "Left"
+}
+
+// The steering buttons that are marked.
+fn shown_heading(tab: BrowserTab) -> List<Text> {
+  Heading.all.map(button_for).filter(button => is_on(tab, button))
+}
+
+test "the keys and the buttons steer, which starts neither the clock nor the autopilot" {
+  set_time_limit(4m)
+  tab = open_game()
+  expect shown_heading(tab) == ["Ahead"]
+  for (key, button) in [("q", "Left"), ("e", "Right"), ("x", "Back"), ("w", "Ahead")] {
+    tab.press(key)
+    wait(200ms)
+    expect shown_heading(tab) == [button]
+  }
+
+  tab.click("Left")
+  wait(200ms)
+  expect shown_heading(tab) == ["Left"]
+  tab.press_in("Back", "enter")
+  wait(12s)
+  expect shown_heading(tab) == ["Back"] and not is_on(tab, "Autopilot")
+  expect score(tab) == ["101", "0:00"]
+  tab.press("r")
+  wait(200ms)
+  expect shown_heading(tab) == ["Ahead"]
+}
+
+// The way that a button's arrow points, going by its icon's outline.
+fn arrow_on(tab: BrowserTab, button: Str) -> Text {
+  match tab.attribute(css("[aria-label={button}] path"), "d") else "" {
+    "M5 12l7-7 7 7M12 19V5" => "up"
+    "M5 12h14M12 5l7 7-7 7" => "right"
+    "M12 5v14M19 12l-7 7-7-7" => "down"
+    "M12 19l-7-7 7-7M19 12H5" => "left"
+    else => panic("that's no arrow")
+  }
+}
+
+test "the buttons' arrows follow the screen's shape, and the buttons cover none of the field" {
+  set_time_limit(4m)
+  tab = open_game()
+  (wide, tall) = ("right down left up", "up right down left")
+  for (width, height, arrows) in [
+    (1300, 840, wide),
+    (370, 800, tall),
+    (667, 375, wide),
+    (820, 1180, tall),
+  ] {
+    tab.resize(width, height)
+    wait(200ms)
+    expect Heading.all.map(heading => arrow_on(tab, button_for(heading))).join(" ") == arrows
+    canvas = tab.bounding_box(css("canvas"))
+    for box in tab.bounding_boxes(css(".steering button")) {
+      expect box.y >= canvas.y + canvas.height and box.y + box.height <= F64(height)
+    }
+  }
+}
+
+test "steering does nothing while the help is open" {
+  set_time_limit(4m)
+  tab = open_game()
+  tab.press("?")
+  tab.press("q")
+  wait(200ms)
+  tab.click("Back to the crowd")
+  wait(200ms)
+  expect shown_heading(tab) == ["Ahead"]
+}
+
+test "steering by a key, a second finger or the mouse doesn't drop a haul" {
+  set_time_limit(5m)
+  tab = open_game(1300, 840)
+  (x, y) = pixel_of(tab, vec2(64, 36))
+  (hauls_by, steers_by) = each(("finger", "key"), ("finger", "finger"), ("space", "mouse"))
+  if hauls_by == "finger" {
+    tab.finger_down(css("canvas"), x, y)
+    wait(200ms)
+    tab.finger_move(css("canvas"), x + 400, y)
+  } else {
+    tab_to_crowd(tab)
+    tab.key_down("space")
+    tab.key_down("right")
+  }
+
+  match steers_by {
+    "key" => tab.press("e")
+    "finger" => {
+      tab.finger_down("Right", 10, 10, finger: 2)
+      tab.finger_up(finger: 2)
+    }
+    else => tab.click("Right")
+  }
+
+  // A hand that had let go would have jumped ahead or stopped. This one has gone 12 cells.
+  wait(900ms)
+  draw_frame(tab)
+  expect shown_heading(tab) == ["Right"] and has_ring_at(tab, x + 120, y)
+}
+
+test "heading right, the lamps are below on a wide screen, and to the right on a tall one" {
+  set_time_limit(5m)
+  is_tall = each(false, true)
+  tab = if is_tall { open_game(740, 1500) } else { open_game(1300, 840) }
+  tab.press("e")
+  draw_frame(tab)
+
+  canvas = tab.bounding_box(css("canvas"))
+  lamps = List.filled_by(9, k => {
+    (along, aside) = ((F64(k) + 4.5 - 64) * 10, 25.0)
+    (x, y) = if is_tall { (aside, -along) } else { (along, aside) }
+    tab.color_at(css("canvas"), canvas.width / 2 + x, canvas.height / 2 + y)
+  })
+
+  expect lamps.all(color => is_red(color) or is_green(color))
+  expect arrow_on(tab, "Right") == if is_tall { "right" } else { "down" }
+}
+
+fn is_amber(color: TestColor) -> Bool { color.r > 230 and 170 < color.g < 240 and color.b < 110 }
+
+test "backed up to the edge, the lamps are amber, and the advice is to steer" {
+  set_time_limit(5m)
+  tab = open_game(1300, 840)
+  tab.press("x")
+  while score(tab)[0] != "105" {
+    haul(tab, [vec2(60, 30), vec2(30, 30), vec2(12, 31), vec2(2, 31), vec2(0, 36), vec2(0, 36)], 2s)
+  }
+
+  wait(1s)
+  draw_frame(tab)
+  expect score(tab)[0] == "105" and advice(tab) == "There’s no way through here. Steer another way."
+  expect [34, 35, 36, 37].all(y => is_amber(color_of(tab, Spot { x: -1, y }.center())))
+  expect is_red(color_of(tab, vec2(3, 36)))
 }

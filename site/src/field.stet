@@ -184,6 +184,20 @@ pub fn Field.moves_to_go(self) -> Int? { @routes.moves_from(@place) }
 // The cells that have to be empty for the ambulance to move.
 pub fn Field.leading_side(self) -> List<Spot> { ambulance_at(@place).side(@heading) }
 
+// Whether a wall or the edge is in the way, which no gap can change.
+pub fn Field.is_at_wall(self) -> Bool { @leading_side().any(spot => @at(spot) == :wall) }
+
+// Whether a tile on the leading side can't hop until the ambulance moves off, since that and the
+// walls alone put it over the limit. Under a limit of 5, a wall just behind the tile does so.
+pub fn Field.is_wedged(self) -> Bool {
+  @leading_side().any(spot => @at(spot) == :tile and @fixed_around(spot) > @limit)
+}
+
+fn Field.fixed_around(self, spot: Spot) -> Int {
+  around = List.filled_by(9, k => spot.shifted(k % 3 - 1, k / 3 - 1))
+  around.count(it => @at(it) is :wall | :ambulance)
+}
+
 // The point that's this far out from the middle of the leading side.
 pub fn Field.lead_point(self, cells: F32) -> Vec2 {
   half_size = vec2(F32(ambulance_length), F32(ambulance_breadth)) / 2

@@ -4,6 +4,8 @@ const tick: F32 = 1.0 / 60
 const hover = Touch { at: vec2(60, 10), is_pressed: false }
 const press = Touch { at: vec2(60, 10), is_pressed: true }
 
+pub fn game_on(take round: Round) -> Game { Game { round } }
+
 fn Game.hold(edit self, touch: Touch?, seconds: Int) {
   for _ in 0..seconds * 60 { @step(touch, tick) }
 }

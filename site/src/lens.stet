@@ -1,7 +1,7 @@
 // Which part of the field the canvas shows. The field's units are cells.
 import shading { Camera2d, Vec2, mix, vec2 }
 import ./field { ambulance_length }
-import ./grid
+import ./grid { Heading }
 
 const field_size = vec2(F32(grid.width), F32(grid.height))
 const margin: F32 = 1
@@ -33,6 +33,15 @@ pub fn Lens.new(canvas: Vec2, closeness: F32 = 0, subject: Vec2 = Vec2.zero()) -
 // A point of the canvas as a point of the unturned picture. Both run from (0, 0) to (1, 1).
 pub fn Lens.unturn(self, uv: Vec2) -> Vec2 {
   if @is_turned { vec2(1 - uv.y, uv.x) } else { uv }
+}
+
+// The way that a heading of the field points on the screen, where north is up.
+pub table on_screen(heading: Heading, is_turned: Bool) -> Heading {
+  _      | false => heading
+  :east  | true  => :north
+  :south | true  => :east
+  :west  | true  => :south
+  :north | true  => :west
 }
 
 pub fn Lens.point_under(self, uv: Vec2) -> Vec2 { @camera.top_left + @unturn(uv) * @camera.size }
@@ -70,6 +79,13 @@ test "on a tall canvas, the start is at the bottom" {
   lens = Lens(vec2(370, 650))
   expect (lens.point_under(vec2(0.5, 1)) - vec2(-1, 36)).length() < 0.01
   expect (lens.point_under(vec2(0, 0)) - vec2(129, -1)).length() < 0.01
+}
+
+test "going a heading's way on the screen goes that heading on the field" (heading: Heading) {
+  (lens, middle) = (Lens(each(vec2(1280, 700), vec2(390, 700))), vec2(0.5, 0.5))
+  along = middle + on_screen(heading, lens.is_turned).vector() * 0.1
+  moved = lens.point_under(along) - lens.point_under(middle)
+  expect (moved.normalize_or_zero() - heading.vector()).length() < 0.01
 }
 
 test "a close-up is centered on its subject, until it meets the edge" {

@@ -21,6 +21,7 @@ const keyboard_speed: F32 = 30
 pub var has_gpu: Bool? = none
 pub var latest: Status? = none
 pub var is_close_up = false
+pub var is_turned = false
 pub var is_paused = false
 var orders: List<Order> = []
 var pointer: Pointer? = none
@@ -30,6 +31,10 @@ var held_arrows = Set<Heading>()
 data Pointer { id: Int, uv: Vec2, is_pressed: Bool }
 
 pub fn give(order: Order) { @orders.push(order) }
+
+pub fn steer(heading: Heading) {
+  if not @is_paused { give(:steer(heading)) }
+}
 
 pub fn set_paused(is_paused: Bool) { @is_paused = is_paused }
 
@@ -132,6 +137,7 @@ pub fn play(canvas: HTMLCanvasElement) {
     graphics.resize_to_display(canvas)
     pixels = vec2(F32(canvas.width), F32(canvas.height))
     lens = zoom.lens(pixels)
+    @is_turned = lens.is_turned
     for order in replace(edit @orders, []) { game.obey(order) }
     if @is_paused { unspent = 0.0 }
     while unspent >= step_seconds {

@@ -2,19 +2,23 @@
 import ./district { District }
 import ./field
 import ./game { Game }
+import ./grid { Heading }
 import ./hand
 
 pub table Advice | text: Str {
-  begin          | "Press on a glowing pocket, and drag it to the ambulance’s nose."
+  begin          | "Press on a glowing pocket, and drag it to the ambulance’s lamps."
   frozen         | "Nothing here has room to move. Start from a pocket that glows."
-  deliver        | "Bring gaps to the nose, until all four cells ahead are empty."
-  recycle        | "The gaps that it drives into come out behind it. Haul them round again."
+  deliver        | "Bring gaps to the lamps, until all of them are green."
+  recycle        | "The gaps that it drives into come out on the far side. Haul them round again."
+  blocked        | "There’s no way through here. Steer another way."
+  wedged         | "Those tiles are wedged against a wall. Steer another way."
   watch          | "The autopilot is driving. Press on the crowd to take over."
   rest           | "The ambulance got through."
 }
 
 pub data Status {
   district: District,
+  heading: Heading,
   cells_to_go: Int,
   seconds: Size,
   tiles: Int,
@@ -31,12 +35,14 @@ pub fn Status.of(game: Game) -> Status {
   spec played = game.round.crowd.field
   claim result.district == game.round.district and result.district.limit == played.limit
   claim result.tiles == played.count(:tile) and result.gaps == played.count(:gap)
+  claim result.heading == played.heading and played.moves_to_go() == result.cells_to_go
   claim (result.cells_to_go == 0) == played.has_arrived()
   claim result.was_helped == game.was_helped
 
   (round, crowd) = (game.round, game.round.crowd)
   Status {
     district: round.district,
+    heading: crowd.field.heading,
     cells_to_go: crowd.field.moves_to_go() else panic("every district has a way to its bay"),
     seconds: round.clock.floor().to_int_clamped(0, 1_000_000),
     tiles: crowd.field.count(:tile),
@@ -53,6 +59,8 @@ fn advice_for(game: Game) -> Advice {
   round = game.round
   if round.has_arrived() { return :rest }
   if game.is_on_autopilot() { return :watch }
+  if round.crowd.field.is_at_wall() { return :blocked }
+  if round.crowd.field.is_wedged() { return :wedged }
   if round.clock == 0 { return :begin }
   if round.hand.is_closed and not round.crowd.is_alive_near(round.hand.at, hand.reach) {
     return :frozen

@@ -2,7 +2,7 @@
 import shading {
   Quad, Rgb, Rgba, Vec2, direction, exp, fract, gray, rgb, saturate, sin, smoothstep, vec2,
 }
-import ../field { Field, ambulance_at, ambulance_breadth, ambulance_length }
+import ../field { Cell, Field, ambulance_at, ambulance_breadth, ambulance_length }
 import ../lens { Lens }
 import ../round { Round }
 import ./shapes { box, outline }
@@ -78,25 +78,32 @@ pub fn Ambulance.route_at(self, point: Vec2, lens: Lens) -> F32 {
   max(line, lens.cover(outline(bay, 0.22)))
 }
 
-// One of the cells that have to be empty for the ambulance to advance.
-pub data Marker { center: Vec2, is_clear: Bool }
+// A lamp in one of the cells that have to be empty for the ambulance to move.
+pub data Marker { center: Vec2, cell: Cell }
 
 pub fn markers(field: Field) -> List<Marker> {
-  // There's a lamp for each cell of the leading side, and it's green just if that cell is empty.
+  // There's a lamp for each cell of the leading side, and it shows what's in that cell.
   claim result.size
     == if field.has_arrived() { 0 } else if field.heading is :east | :west { 4 } else { 9 }
-  claim every k, lamp in result { lamp.is_clear == (field.at(field.leading_side()[k]) == :gap) }
+  claim every k, lamp in result { lamp.cell == field.at(field.leading_side()[k]) }
 
   if field.has_arrived() { return [] }
-  field.leading_side()
-    .map(spot => Marker { center: spot.center(), is_clear: field.at(spot) == :gap })
+  field.leading_side().map(spot => Marker { center: spot.center(), cell: field.at(spot) })
 }
 
 pub fn Marker.quad(self) -> Quad { Quad.square(@center, 0.6) }
 
-// A clear cell has a green lamp in it, and a tile that's in the way has a red one.
+// A clear cell has a green lamp in it, and a tile that's in the way has a red one. A wall or the
+// edge has an amber cross.
 pub fn Marker.color_at(self, point: Vec2, lens: Lens) -> Rgba {
-  distance = (point - @center).length()
-  lamp = if @is_clear { rgb(0.05, 2.2, 0.5) } else { rgb(2, 0.03, 0.03) }
-  (lamp * lens.cover(distance - 0.27)).with_alpha(lens.cover(distance - 0.4))
+  at = point - @center
+  if @cell == :wall {
+    cross = shapes.cross(vec2(at.x + at.y, at.x - at.y) * 0.707, 0.46)
+    return (rgb(2.6, 1.1, 0.02) * lens.cover(cross)).with_alpha(
+      lens.cover(box(at, vec2(0.5, 0.5), 0))
+    )
+  }
+
+  lamp = if @cell == :gap { rgb(0.05, 2.2, 0.5) } else { rgb(2, 0.03, 0.03) }
+  (lamp * lens.cover(at.length() - 0.27)).with_alpha(lens.cover(at.length() - 0.4))
 }
