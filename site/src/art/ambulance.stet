@@ -1,14 +1,11 @@
-// The ambulance from above, the light that it throws, and the marks on the road ahead of it.
-import shading {
-  Quad, Rgb, Rgba, Vec2, direction, exp, fract, gray, rgb, saturate, sin, smoothstep, vec2,
-}
-import ../field { Cell, Field, ambulance_at, ambulance_breadth, ambulance_length }
+// The ambulance from above, the light that it throws, and the lamps on its leading side.
+import shading { Quad, Rgb, Rgba, Vec2, direction, exp, gray, rgb, saturate, sin, smoothstep, vec2 }
+import ../field { Cell, Field, ambulance_breadth, ambulance_length }
 import ../lens { Lens }
 import ../round { Round }
-import ./shapes { box, outline }
+import ./shapes { box }
 
-const half_size = vec2(F32(ambulance_length), F32(ambulance_breadth)) / 2
-const bay_center = ambulance_at(field.bay).center()
+pub const half_size = vec2(F32(ambulance_length), F32(ambulance_breadth)) / 2
 const paint_red = rgb(1.1, 0.02, 0.02)
 const beacon_red = rgb(1, 0.04, 0.05)
 const beacon_blue = rgb(0.04, 0.25, 1)
@@ -67,15 +64,6 @@ pub fn Ambulance.light_at(self, point: Vec2) -> Rgb {
   headlights =
     smoothstep(-0.3, 0.5, ahead) * smoothstep(2.6 + max(ahead, 0) * 0.3, 0.5, away.y.abs())
   beams * exp(away.length() * -0.2) + rgb(0.2, 0.4, 0.42) * (headlights * exp(ahead.abs() * -0.16))
-}
-
-// A dashed line from the ambulance to the bay where it will stop.
-pub fn Ambulance.route_at(self, point: Vec2, lens: Lens) -> F32 {
-  bay = box(point - bay_center, half_size, 0.2)
-  is_ahead = @center.x + half_size.x + 2 < point.x < bay_center.x - half_size.x
-  is_dash = is_ahead and fract(point.x / 3) < 0.4
-  line = if is_dash { lens.cover(outline(point.y - bay_center.y, 0.16)) * 0.4 } else { 0 }
-  max(line, lens.cover(outline(bay, 0.22)))
 }
 
 // A lamp in one of the cells that have to be empty for the ambulance to move.

@@ -1,4 +1,4 @@
-import ../field { deserted, drive, start }
+import ../field { ambulance_at, deserted, drive, start }
 import ../grid { Spot }
 
 test "heading left, there's a lamp in each of nine cells, whatever is at the nose" {

@@ -1,14 +1,13 @@
 // Shows where the crowd is being stirred, and greets the ambulance when it arrives.
 import shading { Quad, Rgb, Rgba, Vec2, fract, mix, rgb, smoothstep }
-import ../field { ambulance_at, bay }
 import ../hand { Hand, reach }
 import ../lens { Lens }
 import ../siren { Siren }
+import ./road { bay_center }
 import ./shapes { outline }
 
 const mint = rgb(0.25, 1.3, 1.1)
 const siren_blue = rgb(0.08, 0.35, 1.6)
-const bay_center = ambulance_at(bay).center()
 
 pub fn hand_quad(hand: Hand) -> Quad {
   Quad.square(hand.at, max(reach, (hand.goal - hand.at).length()) + 1)

@@ -2,19 +2,18 @@
 import browser
 import gpu
 import graphics { Frame, RenderPass }
-import shading { Quad, black, exp, rgb, vec2 }
-import ../grid
+import shading { black, exp, rgb }
 import ../lens { Lens }
 import ../round { Round }
 import ./ambulance { Ambulance }
 import ./glow { Glow }
 import ./quads
 import ./rings
+import ./road
 import ./scenery { Prop }
 import ./tiles { Tile }
 
 const ground = rgb(0.002, 0.003, 0.008)
-const road_paint = rgb(0.5, 1.2, 0.9)
 
 pub fn draw(canvas: HTMLCanvasElement, round: Round, lens: Lens) {
   var frame = Frame.new(canvas)
@@ -30,6 +29,7 @@ pub fn draw(canvas: HTMLCanvasElement, round: Round, lens: Lens) {
     pass.camera = lens.camera
     draw_tiles(edit pass, round, crowd, light, lens)
     draw_scenery(edit pass, round, light, lens)
+    draw_road(edit pass, round, lens)
     draw_ambulance(edit pass, round, lens)
     draw_rings(edit pass, round, lens)
   })
@@ -84,16 +84,16 @@ fn draw_scenery(edit pass: RenderPass, round: Round, light: Glow, lens: Lens) {
   )
 }
 
+fn draw_road(edit pass: RenderPass, round: Round, lens: Lens) {
+  (line, vehicle) = (gpu.Buffer.of(road.line(round.crowd.field)), round.shown_center)
+  quads.draw(edit pass, line, :alpha, it => it.quad(), (at, it) => it.color_at(at, vehicle, lens))
+
+  bays = gpu.Buffer.of([road.bay_center])
+  quads.draw(edit pass, bays, :alpha, road.bay_quad, (at, it) => road.bay_color(it, at, lens))
+}
+
 fn draw_ambulance(edit pass: RenderPass, round: Round, lens: Lens) {
   vehicles = gpu.Buffer.of([Ambulance.of(round)])
-  lane = Quad.rectangle(vec2(F32(grid.width) / 2, 36), vec2(F32(grid.width), 6), 0)
-  quads.draw(
-    edit pass,
-    vehicles,
-    :alpha,
-    _ => lane,
-    (at, it) => road_paint.with_alpha(it.route_at(at, lens)),
-  )
   quads.draw(edit pass, vehicles, :alpha, it => it.quad(), (at, it) => it.color_at(at, lens))
 
   markers = gpu.Buffer.of(ambulance.markers(round.crowd.field))
