@@ -1,15 +1,17 @@
 import ./district { District }
-import ./round { Round }
+import ./field { lifted_to }
+import ./round { Round, round_on }
 
 const tick: F32 = 1.0 / 60
 
 // The seconds that the autopilot takes to cross, or none if it's still on its way after ten
 // minutes.
-fn crossing_time(district: District, seed: Int) -> Int? {
-  var round = Round(district, seed)
+fn crossing_time(take round: Round) -> Int? {
   var pilot = Autopilot(round.crowd.field)
   for step in 0..600 * 60 {
-    round.step(pilot.steer(round.crowd.field, tick), tick)
+    controls = pilot.steer(round.crowd.field, tick)
+    round.steer(controls.heading)
+    round.step(controls.touch, tick)
     if round.crowd.field.has_arrived() { return step / 60 }
   }
 
@@ -18,6 +20,14 @@ fn crossing_time(district: District, seed: Int) -> Int? {
 
 test "every district can be crossed in four minutes, and none in half a minute" {
   set_time_limit(2m)
-  seconds = crossing_time(each(District.all), each(1, 2)) else panic("it never arrived")
+  seconds = crossing_time(Round(each(District.all), each(1..=4))) else panic("it never arrived")
   expect 30 < seconds < 240
+}
+
+test "it gets out of every corner, and round from behind the hospital" {
+  set_time_limit(2m)
+  district = each(District.all)
+  (x, y) = each((0, 0), (0, 68), (119, 0), (119, 68), (119, 22), (110, 34))
+  field = lifted_to(Spot { x, y }, Round(district, 1).crowd.field)
+  expect crossing_time(round_on(field, district)) is not none
 }

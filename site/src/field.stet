@@ -1,6 +1,5 @@
 // The rules of the crowd. Any code that changes a Field has to prove that it made one of the moves
 // in moves.stet, so these rules hold whatever the pointer or anything else asks for.
-import shading { Vec2, vec2 }
 import ./grid { Block, Heading, Spot, cell_count, height, width }
 import ./moves { Snapshot }
 import ./routes { Course, Routes }
@@ -194,14 +193,7 @@ pub fn Field.is_wedged(self) -> Bool {
 }
 
 fn Field.fixed_around(self, spot: Spot) -> Int {
-  around = List.filled_by(9, k => spot.shifted(k % 3 - 1, k / 3 - 1))
-  around.count(it => @at(it) is :wall | :ambulance)
-}
-
-// The point that's this far out from the middle of the leading side.
-pub fn Field.lead_point(self, cells: F32) -> Vec2 {
-  half_size = vec2(F32(ambulance_length), F32(ambulance_breadth)) / 2
-  ambulance_at(@place).center() + @heading.vector() * (half_size + cells)
+  spot.surroundings(1).count(it => @at(it) is :wall | :ambulance)
 }
 
 pub fn Field.steer(edit self, heading: Heading) {

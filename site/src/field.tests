@@ -93,6 +93,19 @@ pub fn drive(edit field: Field, heading: Heading, most: Int = 200) -> Int {
   moves
 }
 
+// The same field, but for the ambulance, which has traded cells with whatever was at this place.
+pub fn lifted_to(place: Place, take field: Field) -> Field {
+  spots = List.filled_by(cell_count, index => Spot.at_index(index))
+  (was, now) = (ambulance_at(field.place), ambulance_at(place))
+  vacated = spots.filter(it => was.has(it) and not now.has(it))
+  var cells = copy field.cells
+  for k, spot in spots.filter(it => now.has(it) and not was.has(it)) {
+    cells.swap(spot.index(), vacated[k].index())
+  }
+
+  Field { ..field, cells, place }
+}
+
 test "the ambulance stops in its bay, though the road is open" {
   var field = deserted()
   expect drive(edit field, :east) == 101 and field.has_arrived()

@@ -132,17 +132,21 @@ pub fn Game.step(edit self, touch: Touch?, seconds: F32) {
   if edit @unattended is some(waited) { waited += seconds }
   if (@unattended else 0) > seconds_before_autopilot { @engage_autopilot() }
 
-  if @is_on_autopilot() and @round.clock > seconds_before_siren { @round.sound_siren() }
   if @is_on_autopilot() and not @round.has_arrived() { @was_helped = true }
   guiding = @guiding_touch(touch, seconds)
+  if @is_on_autopilot() and @round.clock > seconds_before_siren { @round.sound_siren() }
   @round.step(guiding, seconds)
 
   if @is_on_autopilot() and @round.parked > seconds_at_hospital { @begin(@round.district.next()) }
 }
 
+// While the autopilot is on, it also sets the heading.
 fn Game.guiding_touch(edit self, persons: Touch?, seconds: F32) -> Touch? {
   if edit @autopilot is some(pilot) {
-    if @round.has_arrived() { none } else { pilot.steer(@round.crowd.field, seconds) }
+    if @round.has_arrived() { return none }
+    controls = pilot.steer(@round.crowd.field, seconds)
+    @round.steer(controls.heading)
+    controls.touch
   } else {
     persons
   }

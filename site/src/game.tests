@@ -115,3 +115,12 @@ test "after arrival, steering doesn't even stop the autopilot" {
   game.obey(:steer(heading.opposite()))
   expect game.is_on_autopilot() and game.round.crowd.field.heading == heading
 }
+
+test "the autopilot steers before it sounds the siren" {
+  var game = Game()
+  game.hold(press, 9)
+  game.obey(:steer(:west))
+  game.obey(:toggle_autopilot)
+  game.step(none, tick)
+  expect game.round.crowd.field.heading == :east and game.round.siren.center == vec2(15, 36)
+}

@@ -35,6 +35,12 @@ pub fn Spot.toward(self, heading: Heading) -> Spot {
   @shifted(heading.dx, heading.dy)
 }
 
+// The square of spots that reaches this far from it on every side.
+pub fn Spot.surroundings(self, reach: Int) -> List<Spot> {
+  side = reach * 2 + 1
+  List.filled_by(side * side, k => @shifted(k % side - reach, k / side - reach))
+}
+
 pub fn Spot.center(self) -> Vec2 { vec2(F32(@x), F32(@y)) + 0.5 }
 
 pub fn Spot.under(point: Vec2) -> Spot {
@@ -55,6 +61,12 @@ pub data Block { left: Int, top: Int, right: Int, bottom: Int }
 pub fn Block.has(self, spot: Spot) -> Bool { @left <= spot.x < @right and @top <= spot.y < @bottom }
 
 pub fn Block.center(self) -> Vec2 { vec2(F32(@left + @right), F32(@top + @bottom)) / 2 }
+
+// The point that's this far out from the middle of one side.
+pub fn Block.beyond(self, heading: Heading, cells: F32) -> Vec2 {
+  half_size = vec2(F32(@right - @left), F32(@bottom - @top)) / 2
+  @center() + heading.vector() * (half_size + cells)
+}
 
 // The cells that lie along one side of it, just outside.
 pub fn Block.side(self, heading: Heading) -> List<Spot> {

@@ -68,7 +68,8 @@ pub fn Round.can_sound_siren(self) -> Bool { @siren.is_ready() and not @has_arri
 
 pub fn Round.sound_siren(edit self) {
   if @can_sound_siren() {
-    @siren = Siren { center: @crowd.field.lead_point(2), age: 0 }
+    center = ambulance_at(@crowd.field.place).beyond(@crowd.field.heading, 2)
+    @siren = Siren { center, age: 0 }
     @has_begun = true
   }
 }
