@@ -174,7 +174,7 @@ test "every district shows its own census, and its limit both there and in the h
   districts = [
     ("Festival Park", "7,569 tiles · 935 gaps", 5),
     ("Three Bridges", "7,853 tiles · 267 gaps", 6),
-    ("The Colonnade", "7,916 tiles · 860 gaps", 5),
+    ("The Colonnade", "7,743 tiles · 841 gaps", 5),
     ("Cooling Glass", "8,793 tiles · 207 gaps", 6),
     ("Night Market", "8,474 tiles · 334 gaps", 6),
   ]
@@ -232,14 +232,14 @@ test "stalls, trees, water and columns are drawn where their walls are" {
 
   tab.press("n")
   draw_frame(tab)
-  (tree, pond) = (color_of(tab, vec2(18, 14)), color_of(tab, vec2(59, 52)))
+  (tree, pond) = (color_of(tab, vec2(18, 14)), color_of(tab, vec2(59, 32)))
   expect tree.g > tree.r and tree.g > tree.b and pond.r < 60 and pond.b < 70
-  expect pond.b > color_of(tab, vec2(-0.5, 1)).b + 5 and color_of(tab, vec2(58.25, 52)).r > 90
+  expect pond.b > color_of(tab, vec2(-0.5, 1)).b + 5 and color_of(tab, vec2(58.25, 32)).r > 90
   expect tab.has_text(css(".census"), "at most 5 neighbors")
 
   tab.type("District", "The Colonnade")
   draw_frame(tab)
-  column = color_of(tab, vec2(22, 24))
+  column = color_of(tab, vec2(34, 24))
   expect column.r > 150 and 0 < column.b - column.r < 30
 }
 
@@ -291,13 +291,14 @@ test "the lamps ahead of the ambulance are red over a tile, and green over a gap
   set_time_limit(4m)
   tab = open_game(1300, 840)
 
-  // As the third round of a visit, the park begins with one frozen gap ahead of the nose.
-  expect Round(:park, 3).crowd.field.at(Spot { x: 13, y: 37 }) == :gap
+  // As the fourth round of a visit, the park begins with one frozen gap ahead of the nose.
+  expect Round(:park, 4).crowd.field.at(Spot { x: 13, y: 36 }) == :gap
+  tab.press("r")
   tab.press("r")
   tab.press("n")
   draw_frame(tab)
-  expect [34, 35, 36].all(y => is_red(color_of(tab, Spot { x: 13, y }.center())))
-  expect is_green(color_of(tab, Spot { x: 13, y: 37 }.center()))
+  expect [34, 35, 37].all(y => is_red(color_of(tab, Spot { x: 13, y }.center())))
+  expect is_green(color_of(tab, Spot { x: 13, y: 36 }.center()))
 }
 
 test "the autopilot gets through, green waves greet it, and the next district is offered" {
@@ -429,7 +430,7 @@ test "a person can get through, and their time is kept after a reload" {
 test "each district shows its own best time, or none" {
   set_time_limit(4m)
   tab = open_game()
-  tab.store(:local, "best-times", `{"by_district":{"park":65,"market":130}}`)
+  tab.store(:local, "best-times", `{"by_district":{"park-2":65,"market":130}}`)
   tab.reload()
   wait(200ms)
   expect score(tab)[2] == "2:10"
@@ -439,6 +440,19 @@ test "each district shows its own best time, or none" {
   tab.press("n")
   wait(200ms)
   expect score(tab).size == 2
+}
+
+test "a best time from before steering is shown only if the district is as it was" {
+  set_time_limit(4m)
+  tab = open_game()
+  times = `{"by_district":{"market":70,"park":75,"bridges":80,"colonnade":85,"glass":90}}`
+  tab.store(:local, "best-times", times)
+  tab.reload()
+  for expected in ["101 0:00 1:10", "113 0:00", "101 0:00 1:20", "113 0:00", "101 0:00 1:30"] {
+    wait(200ms)
+    expect score(tab).join(" ") == expected
+    tab.press("n")
+  }
 }
 
 test "the help gives this district's limit, and the clock waits while it's open" {

@@ -9,7 +9,7 @@ import ./routes { Course, Routes }
 
 // In cells a second.
 const reaching_speed: F32 = 45
-const hauling_speed: F32 = 11
+const hauling_speed: F32 = 10
 
 // Seconds to wait for a pocket to gather, and for the ambulance to move again.
 const gathering_time: F32 = 0.4
@@ -76,14 +76,14 @@ fn drop_point(field: Field) -> Vec2 {
 // `square` is the place on the hauling routes that the pocket sets out from.
 data Haul { pocket: Spot, square: Spot, length: Int }
 
-// Sets out for the pocket that's best for the length of its haul. Its size counts twice, since a
-// small one sheds its gaps on the way.
+// Sets out for the pocket that's best for the length of its haul. Size counts for much more, since
+// a small one sheds its gaps on the way.
 fn Autopilot.fetch(edit self, field: Field) {
   (routes, goal) = (hauling_routes(field), drop_point(field))
   best = field.gaps()
     .filter(gap => is_lively(field, gap) and (gap.center() - goal).length() > 6)
     .filter_map(gap => shortest_haul(routes, gap))
-    .max_by(haul => F32(gaps_around(field, haul.pocket)).powi(2) / (F32(haul.length) + 12))
+    .max_by(haul => F32(gaps_around(field, haul.pocket)).powi(3) / (F32(haul.length) + 12))
 
   @corners = if best is some(haul) { corners_from(routes, haul.square) } else { [] }
   @begin(:reaching(best?.pocket.center() else goal))

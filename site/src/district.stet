@@ -52,7 +52,7 @@ fn trees() -> List<Fixture> {
     fixture(:tree, 15, 11, 7, 7),
     fixture(:tree, 29, 50, 8, 8),
     fixture(:tree, 45, 20, 6, 6),
-    fixture(:water, 58, 47, 18, 11),
+    fixture(:water, 58, 29, 18, 11),
     fixture(:tree, 72, 9, 8, 8),
     fixture(:tree, 92, 22, 6, 6),
     fixture(:tree, 98, 55, 7, 7),
@@ -69,8 +69,20 @@ fn river() -> List<Fixture> {
   ]
 }
 
+// Each rank's columns stand in the openings of the last one's, from edge to edge of the field.
 fn columns() -> List<Fixture> {
-  List.filled_by(14, k => fixture(:column, 20 + k / 2 * 14, if k % 2 == 0 { 22 } else { 46 }, 4, 4))
+  var columns = List<Fixture>()
+  for rank in 0..4 {
+    tops: List<Int> = if rank % 2 == 0 {
+      [0, 10, 22, 34, 46, 58, 68]
+    } else {
+      [5, 16, 28, 40, 52, 63]
+    }
+
+    for top in tops { columns.push(fixture(:column, 32 + rank * 20, top, 4, 4)) }
+  }
+
+  columns
 }
 
 // Scatters the district's gaps at random.

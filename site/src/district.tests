@@ -1,8 +1,52 @@
-test "nothing stands in the lane, or within four cells of it" (district: District) {
+import ./field { lifted_to }
+
+test "in the market and the glass, nothing stands in the lane, or within four cells of it" {
+  district = each(District.market, District.glass)
   for x in 0..118 {
     for y in 30..42 {
       expect not district.fixtures().any(it => it.block.has(Spot { x, y }))
     }
+  }
+}
+
+test "a district's shortest way is 101 moves ahead, and at most 24 sidesteps" {
+  (district, sidesteps) = each(
+    (District.market, 0),
+    (District.park, 12),
+    (District.bridges, 0),
+    (District.colonnade, 12),
+    (District.glass, 0),
+  )
+  laid = district.lay_out(1)
+  way = laid.routes.way_from(start)
+  expect laid.moves_to_go() == 101 + sidesteps
+  expect List.filled_by(way.size - 1, k => way[k + 1].y != way[k].y).count(it => it) == sidesteps
+}
+
+test "at the park's pond, there are 68 to go, and the shorter way round is to the right" {
+  at_pond = lifted_to(Spot { x: 49, y: 34 }, District.park.lay_out(1))
+  expect at_pond.leading_side().all(spot => at_pond.at(spot) == :wall)
+  expect at_pond.moves_to_go() == 68 and at_pond.routes.heading_from(at_pond.place) == :south
+  expect at_pond.routes.moves_from(Spot { x: 49, y: 33 }) == 69
+  expect at_pond.routes.moves_from(Spot { x: 49, y: 35 }) == 67
+}
+
+test "no straight lane gets past the columns, even along the edges" {
+  columns = District.colonnade.fixtures().filter(it => it.kind == :column)
+  for top in 0..=68 {
+    expect columns.any(it => it.block.top < top + 4 and top < it.block.bottom)
+  }
+}
+
+// Tiles can be wedged between the ambulance and a wall, so a way that drove right up to one might
+// be of no use to a person or the autopilot.
+test "a way leads to the bay from every place, and never drives up against a wall" {
+  routes = each(District.all).lay_out(1).routes
+  for index in 0..cell_count {
+    place = Spot.at_index(index)
+    if place == bay or not routes.course.fits(place) { continue }
+    heading = routes.heading_from(place) else panic("no way leads from {place.x}, {place.y}")
+    expect routes.course.fits(place.toward(heading).toward(heading))
   }
 }
 
@@ -20,7 +64,7 @@ test "each district has its own limit and share of gaps" {
     (District.market, 6, 372, 334),
     (District.park, 5, 676, 935),
     (District.bridges, 6, 1060, 267),
-    (District.colonnade, 5, 404, 860),
+    (District.colonnade, 5, 596, 841),
     (District.glass, 6, 180, 207),
   )
   laid = district.lay_out(each(1, 2))

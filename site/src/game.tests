@@ -1,4 +1,7 @@
 import shading { vec2 }
+import ./field { lifted_to }
+import ./grid { Spot }
+import ./round { round_on }
 
 const tick: F32 = 1.0 / 60
 const hover = Touch { at: vec2(60, 10), is_pressed: false }
@@ -123,4 +126,13 @@ test "the autopilot steers before it sounds the siren" {
   game.obey(:toggle_autopilot)
   game.step(none, tick)
   expect game.round.crowd.field.heading == :east and game.round.siren.center == vec2(15, 36)
+}
+
+test "the autopilot takes over at the pond, heading back, and brings the ambulance round it" {
+  set_time_limit(2m)
+  at_pond = lifted_to(Spot { x: 49, y: 34 }, Round(:park, each(1..=3)).crowd.field)
+  var game = game_on(round_on(at_pond, district: :park))
+  game.obey(:steer(:west))
+  game.play_to_hospital()
+  expect game.was_helped and game.round.clock < 240
 }

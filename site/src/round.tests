@@ -85,7 +85,7 @@ test "the clock starts at the first press, and then runs whatever the hand does"
 }
 
 test "the clock starts when the ambulance moves, even if nobody has pressed" {
-  var round = Round(:park, 6)
+  var round = Round(:park, 28)
   round.hold(Touch { at: vec2(22, 36), is_pressed: false }, 3)
   expect round.crowd.field.place.x > start.x
   expect round.clock > 1
