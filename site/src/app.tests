@@ -173,7 +173,7 @@ test "every district shows its own census, and its limit both there and in the h
   tab = open_game()
   districts = [
     ("Festival Park", "7,569 tiles · 935 gaps", 5),
-    ("Three Bridges", "7,853 tiles · 267 gaps", 6),
+    ("Three Bridges", "7,868 tiles · 268 gaps", 6),
     ("The Colonnade", "7,743 tiles · 841 gaps", 5),
     ("Cooling Glass", "8,793 tiles · 207 gaps", 6),
     ("Night Market", "8,474 tiles · 334 gaps", 6),
@@ -241,6 +241,27 @@ test "stalls, trees, water and columns are drawn where their walls are" {
   draw_frame(tab)
   column = color_of(tab, vec2(34, 24))
   expect column.r > 150 and 0 < column.b - column.r < 30
+}
+
+fn is_watery(color: TestColor) -> Bool { color.r < 60 and color.b > color.g + 15 }
+
+test "the river runs under three bridges, the middle one is shut, and the line goes round it" {
+  set_time_limit(4m)
+  tab = open_game(1300, 840)
+  tab.type("District", "Three Bridges")
+  draw_frame(tab)
+
+  // No frame closes the river off, at the field's edges or beside a bridge.
+  for y in [0.2, 18.6, 28.4, 31.6, 40.4, 48.6, 65.4, 71.8] {
+    expect is_watery(color_of(tab, vec2(58.5, F32(y))))
+  }
+
+  for y in [19, 27, 32, 39, 49, 64] { expect color_of(tab, Spot { x: 55, y }.center()).r > 150 }
+  expect is_white(color_of(tab, vec2(64, 36))) and is_red(color_of(tab, vec2(64, 34.5)))
+
+  // There's a dash where the line goes left, and one on the narrow bridge.
+  expect color_of(tab, vec2(46.5, 32.5)).g > color_of(tab, vec2(45.5, 32.5)).g + 40
+  expect color_of(tab, vec2(56.5, 25)).g > color_of(tab, vec2(56.5, 24.5)).g + 40
 }
 
 test "the siren's ring closes in on the nose, and its button waits for it to recharge" {
@@ -448,7 +469,7 @@ test "a best time from before steering is shown only if the district is as it wa
   times = `{"by_district":{"market":70,"park":75,"bridges":80,"colonnade":85,"glass":90}}`
   tab.store(:local, "best-times", times)
   tab.reload()
-  for expected in ["101 0:00 1:10", "113 0:00", "101 0:00 1:20", "113 0:00", "101 0:00 1:30"] {
+  for expected in ["101 0:00 1:10", "113 0:00", "123 0:00", "113 0:00", "101 0:00 1:30"] {
     wait(200ms)
     expect score(tab).join(" ") == expected
     tab.press("n")

@@ -31,3 +31,10 @@ test "it gets out of every corner, and round from behind the hospital" {
   field = lifted_to(Spot { x, y }, Round(district, 1).crowd.field)
   expect crossing_time(round_on(field, district)) is not none
 }
+
+test "it crosses by the roomy bridge if that's nearer, and backs out from between two bridges" {
+  set_time_limit(2m)
+  (x, y) = each((30, 52), (47, 28), (72, 28), (45, 34))
+  field = lifted_to(Spot { x, y }, Round(:bridges, 1).crowd.field)
+  expect (crossing_time(round_on(field, district: :bridges)) else 600) < 240
+}

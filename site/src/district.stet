@@ -18,7 +18,7 @@ claim every district: District { district.limit is 5 | 6 }
 
 pub fn District.next(self) -> District { District.all[(Int(self) + 1) % District.all.size] }
 
-pub type Kind = hospital | stall | tree | water | column
+pub type Kind = hospital | stall | tree | pond | river | parapet | shut_road | column
 
 // Something solid, which the field treats as wall.
 pub data Fixture { kind: Kind, block: Block }
@@ -52,21 +52,25 @@ fn trees() -> List<Fixture> {
     fixture(:tree, 15, 11, 7, 7),
     fixture(:tree, 29, 50, 8, 8),
     fixture(:tree, 45, 20, 6, 6),
-    fixture(:water, 58, 29, 18, 11),
+    fixture(:pond, 58, 29, 18, 11),
     fixture(:tree, 72, 9, 8, 8),
     fixture(:tree, 92, 22, 6, 6),
     fixture(:tree, 98, 55, 7, 7),
   ]
 }
 
-// The bridges are the stretches between these.
+// From the top, the bridges are narrow, shut and roomy. Each is the road between two parapets.
 fn river() -> List<Fixture> {
-  [
-    fixture(:water, 54, 0, 20, 7),
-    fixture(:water, 54, 13, 20, 15),
-    fixture(:water, 54, 44, 20, 15),
-    fixture(:water, 54, 65, 20, 7),
-  ]
+  var fixtures: List<Fixture> = [fixture(:shut_road, 54, 33, 20, 6)], upstream = 0
+  for (top, bottom) in [(20, 27), (33, 39), (50, 64)] {
+    fixtures.push(fixture(:river, 56, upstream, 16, top - 1 - upstream))
+    fixtures.push(fixture(:parapet, 54, top - 1, 20, 1))
+    fixtures.push(fixture(:parapet, 54, bottom, 20, 1))
+    upstream = bottom + 1
+  }
+
+  fixtures.push(fixture(:river, 56, upstream, 16, grid.height - upstream))
+  fixtures
 }
 
 // Each rank's columns stand in the openings of the last one's, from edge to edge of the field.

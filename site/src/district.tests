@@ -13,7 +13,7 @@ test "a district's shortest way is 101 moves ahead, and at most 24 sidesteps" {
   (district, sidesteps) = each(
     (District.market, 0),
     (District.park, 12),
-    (District.bridges, 0),
+    (District.bridges, 22),
     (District.colonnade, 12),
     (District.glass, 0),
   )
@@ -29,6 +29,17 @@ test "at the park's pond, there are 68 to go, and the shorter way round is to th
   expect at_pond.moves_to_go() == 68 and at_pond.routes.heading_from(at_pond.place) == :south
   expect at_pond.routes.moves_from(Spot { x: 49, y: 33 }) == 69
   expect at_pond.routes.moves_from(Spot { x: 49, y: 35 }) == 67
+}
+
+test "the middle bridge is shut, the nearer one is narrow, and the farther one is roomy" {
+  laid = District.bridges.lay_out(1)
+
+  // The rows from which the ambulance could drive straight over the river.
+  lanes = List.filled_by(69, y => y).filter(y => {
+    List.filled_by(40, k => Spot { x: 40 + k, y }).all(place => laid.routes.course.fits(place))
+  })
+
+  expect lanes == [20, 21, 22, 23, 50, 51, 52, 53, 54, 55, 56, 57, 58, 59, 60]
 }
 
 test "no straight lane gets past the columns, even along the edges" {
@@ -63,7 +74,7 @@ test "each district has its own limit and share of gaps" {
   (district, limit, walls, gaps) = each(
     (District.market, 6, 372, 334),
     (District.park, 5, 676, 935),
-    (District.bridges, 6, 1060, 267),
+    (District.bridges, 6, 1044, 268),
     (District.colonnade, 5, 596, 841),
     (District.glass, 6, 180, 207),
   )

@@ -9,7 +9,7 @@ import ./status { Status }
 table course_name(district: District) -> Str {
   :market    => "market"
   :park      => "park-2"
-  :bridges   => "bridges"
+  :bridges   => "bridges-2"
   :colonnade => "colonnade-2"
   :glass     => "glass"
 }
@@ -52,6 +52,6 @@ test "a time for a district's old course is neither compared nor lost" {
   var times = BestTimes { by_district: Map.of(District.all, district => (Text(district.name), 75)) }
   for district in District.all { times.enter(district, 160) }
   expect District.all.map(district => times.by_district.get(course_name(district)) else 0)
-    == [75, 160, 75, 160, 75]
+    == [75, 160, 160, 160, 75]
   expect District.all.all(district => times.by_district.get(district.name) == 75)
 }

@@ -3,10 +3,12 @@ import shading {
   Quad, Rgb, Rgba, Vec2, abs, fract, gray, noise, rgb, saturate, sin, smoothstep, vec2,
 }
 import ../district { Fixture, Kind }
+import ../grid
 import ../lens { Lens }
 import ./shapes { box, outline }
 
 const stone = rgb(0.3, 0.34, 0.38)
+const sandstone = rgb(0.62, 0.48, 0.3)
 
 pub data Prop { kind: Kind, center: Vec2, half_size: Vec2 }
 
@@ -20,12 +22,22 @@ pub fn Prop.quad(self) -> Quad { Quad.rectangle(@center, @half_size * 2, 0) }
 
 pub fn Prop.color_at(self, point: Vec2, time: F32, lens: Lens) -> Rgba {
   at = point - @center
-  edge = box(at, @half_size - 0.08, 0.3)
+
+  // A stretch of river runs right up to its bridges.
+  edge = if @kind is :river | :shut_road {
+    box(at, @half_size, 0)
+  } else {
+    box(at, @half_size - 0.08, 0.3)
+  }
+
   color = match @kind {
     :hospital => hospital(at, edge, time, lens)
     :stall => awning(at, @half_size, lens)
     :tree => tree(at, @half_size.x, @center, edge, lens)
-    :water => water(point, edge, time, lens)
+    :pond => water(point, edge, time, lens)
+    :river => river(point, at, @half_size, time, lens)
+    :parapet => parapet(at, @half_size.x, lens)
+    :shut_road => shut_road(at, @half_size.x, time, lens)
     :column => column(at, edge, lens)
   }
 
@@ -75,6 +87,42 @@ fn water(point: Vec2, edge: F32, time: F32, lens: Lens) -> Rgb {
   shine = smoothstep(0.4, 0.8, swell * chop) * 0.9 + swell * 0.04
   surface = rgb(0.001, 0.006, 0.018) + rgb(0.08, 0.25, 0.4) * (shine * smoothstep(0, -2.5, edge))
   surface.mix(stone * 0.6, lens.cover(-edge - 0.4))
+}
+
+// It has banks only at its sides. At each end it runs into the shadow of a bridge, between the
+// piers, unless that end is the field's edge.
+fn river(point: Vec2, at: Vec2, half_size: Vec2, time: F32, lens: Lens) -> Rgb {
+  bank = abs(at.x) - half_size.x
+  end = point.y - at.y + (if at.y < 0 { -half_size.y } else { half_size.y })
+  to_bridge = if 1 < end < F32(grid.height - 1) { half_size.y - abs(at.y) } else { 99 }
+  pier = abs(abs(at.x) - 2.7) * 1.3 + to_bridge - 1.1
+  surface = water(point, bank, time, lens) + rgb(0.002, 0.02, 0.07) * smoothstep(-0.4, -3, bank)
+  (surface * (0.15 + smoothstep(0, 1.6, to_bridge) * 0.85)).mix(
+    sandstone * 0.5,
+    lens.cover(pier * 0.6),
+  )
+}
+
+// A low wall of dressed stone, with a lantern at each end and over each pier.
+fn parapet(at: Vec2, half_length: F32, lens: Lens) -> Rgb {
+  joint = outline((fract(at.x / 1.35) - 0.5) * 1.35, 0.08)
+  along = min(abs(abs(at.x) - 2.7), abs(abs(at.x) - half_length + 0.55))
+  lantern = vec2(along, at.y).length()
+  wall = sandstone * (1 - at.y * 0.9) * (1 - lens.cover(joint) * 0.6)
+  wall.mix(rgb(4, 2.8, 1), lens.cover(lantern - 0.28))
+}
+
+// An empty road, with a striped barrier across each end and a no-entry sign between them.
+fn shut_road(at: Vec2, half_length: F32, time: F32, lens: Lens) -> Rgb {
+  (red, white) = (rgb(1.5, 0.02, 0.02), gray(1.6))
+  center_line = max(outline(at.y, 0.16), (abs(fract(at.x / 2) - 0.5) - 0.25) * 2)
+  barrier = outline(half_length - abs(at.x) - 0.75, 1.3)
+  stripe = lens.cover((abs(fract((at.x + at.y) / 2) - 0.5) - 0.25) * 1.4)
+  gray(0.025 + noise(at * 3) * 0.01)
+    .mix(gray(0.3), lens.cover(center_line))
+    .mix(white.mix(red, stripe), lens.cover(barrier))
+    .mix(red * (1 + sin(time * 3) * 0.25), lens.cover(at.length() - 2.2))
+    .mix(white, lens.cover(box(at, vec2(1.5, 0.38), 0.05)))
 }
 
 // A fluted column on a square plinth.
