@@ -84,11 +84,13 @@ html, body { height: 100%; overflow: hidden; }
 
 .help { background: #0d1326; }
 .examples { display: flex; justify-content: space-evenly; gap: 1rem; margin: 1rem 0; text-align: center; }
+.help h2 { outline: none; }
+.help .legend { justify-content: center; margin-bottom: 1rem; }
 .examples figure { margin: 0; }
 .examples svg { width: 7rem; margin: 0 auto 0.25rem; }
 
 @media (max-width: 1150px) {
-  .word, .legend { display: none; }
+  .word, .game > footer .legend { display: none; }
 }
 
 @media (max-width: 900px) {

@@ -5,7 +5,7 @@ import widgets/shortcuts { Command }
 import widgets/tooltips
 import ./district { District }
 import ./grid { Heading }
-import ./help { Help }
+import ./help { ColorKey, Help }
 import ./lens
 import ./records
 import ./session
@@ -191,7 +191,7 @@ view Arrival(now: Status) {
 
 view Key(now: Status) {
   <p class="advice" role="status">{now.advice.text}</p>
-  <p class="legend">"just moved"<span class="ramp"></span>"frozen"</p>
+  <ColorKey/>
   <p class="census">
     "{now.tiles.with_commas()} tiles · {now.gaps.with_commas()} gaps · at most {now.district.limit} neighbors"
   </p>

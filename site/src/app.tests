@@ -491,6 +491,16 @@ test "the help gives this district's limit, and the clock waits while it's open"
   expect score(tab)[1] == "0:02"
 }
 
+test "on a phone, the help has the key to the colors, and explains steering" {
+  set_time_limit(4m)
+  tab = open_game(370, 800)
+  tab.click("How it works")
+  expect tab.is_visible(css("dialog .ramp")) and tab.has_text(css("dialog"), "just moved")
+  expect 0 < tab.bounding_box(css("dialog .ramp")).y < 700
+  expect tab.has_text(css("dialog"), "Steer ahead, left, right or back")
+  expect not tab.overflows_horizontally(css("dialog"))
+}
+
 test "a second finger doesn't disturb the first one's hold" {
   set_time_limit(4m)
   tab = open_game(1300, 840)

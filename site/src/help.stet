@@ -4,7 +4,8 @@ import ./field { Limit }
 
 pub view Help(limit: Limit, children: view(), on.close) {
   <Dialog class="help" aria-label="How it works" on.close={on.close()}>
-    <h2>"How it works"</h2>
+    // With the focus on its button, a long help would open scrolled to the end.
+    <h2 tabindex="-1" autofocus>"How it works"</h2>
     <p>
       "A tile can hop into a gap only if at most {limit} of the 8 cells around it are filled, "
       "both before the hop and after it."
@@ -15,14 +16,28 @@ pub view Help(limit: Limit, children: view(), on.close) {
         "In a pocket, there’s room."
       </Example>
     </div>
+    <ColorKey/>
     <p>
       "Point to jiggle the crowd. Press and drag to haul a pocket along, and it gathers the lone "
-      "gaps that it touches. The ambulance moves when all four lamps at its nose are green."
+      "gaps that it touches. The ambulance moves a cell when all of its lamps are green."
+    </p>
+    <p>
+      "Steer ahead, left, right or back with the four arrow buttons, or with W, Q, E and X. The "
+      "ambulance never turns. Its lamps go to the side that leads, so a sidestep takes nine gaps "
+      "and not four. An amber cross is a wall or the edge."
+    </p>
+    <p>
+      "Bring it exactly into its bay, from any side. “To go” is the fewest moves to there, and the "
+      "dashed line shows one way."
     </p>
     <p>"With a keyboard, Tab to the crowd. The arrows point, and holding the space bar presses."</p>
     children()
     <footer><button class="primary" on.click={on.close()}>"Back to the crowd"</button></footer>
   </Dialog>
+}
+
+pub view ColorKey() {
+  <p class="legend">"just moved"<span class="ramp"></span>"frozen"</p>
 }
 
 // In the rows, a dot is a gap, and a star is the tile that wants to hop to the right.
