@@ -67,6 +67,8 @@ pub fn Crowd.new(take field: Field, seed: Int) -> Crowd {
 pub fn Crowd.age_of(self, mark: Mark) -> F32 { F32(@time - mark.moved_at) }
 
 pub fn Crowd.jostle(edit self, seconds: F32, urge_at: fn(Spot) -> Urge) {
+  claim @field.place == old @field.place and @field.heading == old @field.heading
+
   @time += F64(seconds)
   for gap in @field.gaps() {
     invariant are_marks_kept(self, old self)
@@ -86,6 +88,8 @@ pub fn Crowd.jostle(edit self, seconds: F32, urge_at: fn(Spot) -> Urge) {
 
 // Asks one neighbor to hop into the gap, and returns where the gap is afterward.
 fn Crowd.nudge(edit self, gap: Spot, pull: Vec2) -> Spot {
+  claim @field.place == old @field.place and @field.heading == old @field.heading
+
   // A tile that stays where it is keeps its mark.
   claim every spot: Spot {
     if (old @field).at(spot) == :tile {

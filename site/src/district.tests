@@ -18,7 +18,7 @@ test "a district's shortest way is 101 moves ahead, and at most 24 sidesteps" {
     (District.glass, 0),
   )
   laid = district.lay_out(1)
-  way = laid.routes.way_from(start)
+  way = laid.way_to_bay()
   expect laid.moves_to_go() == 101 + sidesteps
   expect List.filled_by(way.size - 1, k => way[k + 1].y != way[k].y).count(it => it) == sidesteps
 }

@@ -36,6 +36,10 @@ pub type Field {
   claim every index in 0..cell_count {
     (@cells[index] == :ambulance) == ambulance_at(@place).has(Spot.at_index(index))
   }
+  // The routes are this ambulance's, round these walls, to the bay.
+  claim @routes.course.length == ambulance_length and @routes.course.breadth == ambulance_breadth
+  claim @routes.goal == bay
+  claim every index in 0..cell_count { @routes.course.walls[index] == (@cells[index] == :wall) }
   // The numbers of tiles and gaps never change, and nor does the limit.
   claim every method { same_census(self, old self) and @limit == old @limit }
 
@@ -178,10 +182,73 @@ pub fn Field.hop(edit self, from: Spot, heading: Heading) -> Bool {
 pub fn Field.has_arrived(self) -> Bool { @place == bay }
 
 // The fewest moves to the bay, going round walls and ignoring tiles. It's none if they shut it off.
-pub fn Field.moves_to_go(self) -> Int? { @routes.moves_from(@place) }
+pub fn Field.moves_to_go(self) -> Int? {
+  claim (result == 0) == (@place == bay)
+
+  proof routes_see_walls(self, @place)
+  @routes.moves_from(@place)
+}
+
+// Whether the ambulance would be clear of every wall and edge at this place.
+spec fn Field.has_room(self, place: Spot) -> Bool {
+  every y in place.y..place.y + ambulance_breadth {
+    every x in place.x..place.x + ambulance_length {
+      Snapshot { cells: @cells, heading: @heading }.at(x, y) != :wall
+    }
+  }
+}
+
+// Whether the ambulance could go through these places to the bay, if no tile were in its way.
+pub spec fn Field.is_way_to_bay(self, way: [Spot]) -> Bool {
+  way.first() == @place
+    and way.last() == bay
+    and every place in way { @has_room(place) }
+    and every k in 1..way.size {
+      (way[k].x - way[k - 1].x).abs() + (way[k].y - way[k - 1].y).abs() == 1
+    }
+}
+
+// There's a way that takes just the moves to go, and this is one.
+pub fn Field.way_to_bay(self) -> List<Spot> {
+  claim if @moves_to_go() is some(count) { @is_way_to_bay(result) and result.size == count + 1 }
+
+  way = @routes.way_from(@place)
+  prove every place in way {
+    @routes.course.has_room(place.x, place.y) == @has_room(place)
+  } by {
+    routes_see_walls(self, place)
+  }
+
+  way
+}
+
+// No way takes fewer.
+pub proof fn to_go_is_fewest(field: Field, way: [Spot]) {
+  require field.is_way_to_bay(way)
+
+  claim field.moves_to_go() is some(count) and count <= way.size - 1
+
+  prove every place in way { field.routes.course.has_room(place.x, place.y) } by {
+    routes_see_walls(field, place)
+  }
+
+  routes.no_way_is_shorter(field.routes, way)
+}
+
+proof fn routes_see_walls(field: Field, place: Spot) {
+  claim field.routes.course.has_room(place.x, place.y) == field.has_room(place)
+}
 
 // The cells that have to be empty for the ambulance to move.
-pub fn Field.leading_side(self) -> List<Spot> { ambulance_at(@place).side(@heading) }
+pub fn Field.leading_side(self) -> List<Spot> {
+  // They're the ones that it would cover after the move, and doesn't now.
+  claim every spot: Spot {
+    result.has(spot)
+      == (ambulance_at(@place.toward(@heading)).has(spot) and not ambulance_at(@place).has(spot))
+  }
+
+  ambulance_at(@place).side(@heading)
+}
 
 // Whether a wall or the edge is in the way, which no gap can change.
 pub fn Field.is_at_wall(self) -> Bool { @leading_side().any(spot => @at(spot) == :wall) }
@@ -226,12 +293,36 @@ pub fn Field.advance(edit self) -> Bool {
 
   side = @leading_side()
   if @has_arrived() or side.any(spot => @at(spot) != :gap) { return false }
-  for spot in side {
+  prove is_clear
+  prove 0 <= target.x <= width - ambulance_length and 0 <= target.y <= height - ambulance_breadth
+  for done, spot in side {
+    invariant @cells.size == cell_count
+    invariant every index in 0..cell_count {
+      @cells[index] == part_way(old self, Spot.at_index(index), (old @cells)[index], done)
+    }
+
     opposite = spot.shifted(-@heading.dx * ambulance_length, -@heading.dy * ambulance_breadth)
     @cells.swap(spot.index(), opposite.index())
   }
 
   @place = @place.toward(@heading)
-  @history = proof_only(@history + [Snapshot { cells: @cells, heading: @heading }])
+  spec was = Snapshot { cells: old @cells, heading: @heading }
+  spec now = Snapshot { cells: @cells, heading: @heading }
+  prove moves.is_advance(was, now)
+  @history = proof_only(@history + [now])
   true
+}
+
+// What a cell holds once this many of the ambulance's rows, or columns for a sidestep, have moved.
+spec fn part_way(field: Field, spot: Spot, held: Cell, done: Int) -> Cell {
+  rank = if field.heading is :east | :west {
+    spot.y - field.place.y
+  } else {
+    spot.x - field.place.x
+  }
+
+  if rank >= done { return held }
+  behind = Spot { x: spot.x - field.heading.dx, y: spot.y - field.heading.dy }
+  if ambulance_at(field.place).has(behind) { return :ambulance }
+  if held == :ambulance { :gap } else { held }
 }

@@ -14,6 +14,14 @@ table course_name(district: District) -> Str {
   :glass     => "glass"
 }
 
+// No two districts share a time, and only the two that are still straight read their old ones.
+claim every a: District {
+  every b: District {
+    (course_name(a) == course_name(b)) == (a == b)
+      and (course_name(a) == b.name) == (a == b and a is :market | :glass)
+  }
+}
+
 // The times are in seconds, under the name of each district's course.
 data BestTimes { by_district: Map<Text, Size> = Map() }
 BestTimes is Json

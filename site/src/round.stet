@@ -110,8 +110,8 @@ pub fn Round.step(edit self, touch: Touch?, seconds: F32) {
 
   // It waits for its picture, so that it doesn't dart across a hollow.
   if (@center() - @shown_center).length() < 0.3 { _ = @crowd.advance() }
+  if @hand.is_closed or @crowd.field.place != field.start { @has_begun = true }
   @shown_center += (@center() - @shown_center) * min(seconds * 7, 1)
 
-  if @hand.is_closed or @crowd.field.place != field.start { @has_begun = true }
   if was_parked { @parked += seconds } else if @has_begun { @clock += F64(seconds) }
 }

@@ -19,7 +19,7 @@ pub fn bay_color(center: Vec2, point: Vec2, lens: Lens) -> Rgba {
 pub data Stretch { from: Vec2, to: Vec2, to_go: F32 }
 
 pub fn line(field: Field) -> List<Stretch> {
-  centers = field.routes.way_from(field.place).map(place => ambulance_at(place).center())
+  centers = field.way_to_bay().map(place => ambulance_at(place).center())
   moves = centers.size - 1
   List.filled_by(moves, k => Stretch {
     from: centers[k],
