@@ -185,7 +185,6 @@ pub fn Field.has_arrived(self) -> Bool { @place == bay }
 pub fn Field.moves_to_go(self) -> Int? {
   claim (result == 0) == (@place == bay)
 
-  proof routes_see_walls(self, @place)
   @routes.moves_from(@place)
 }
 
@@ -212,14 +211,7 @@ pub spec fn Field.is_way_to_bay(self, way: [Spot]) -> Bool {
 pub fn Field.way_to_bay(self) -> List<Spot> {
   claim if @moves_to_go() is some(count) { @is_way_to_bay(result) and result.size == count + 1 }
 
-  way = @routes.way_from(@place)
-  prove every place in way {
-    @routes.course.has_room(place.x, place.y) == @has_room(place)
-  } by {
-    routes_see_walls(self, place)
-  }
-
-  way
+  @routes.way_from(@place)
 }
 
 // No way takes fewer.

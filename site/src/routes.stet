@@ -185,8 +185,5 @@ pub proof fn no_way_is_shorter(routes: Routes, way: [Spot]) {
 
   claim routes.moves_from(way[0]) is some(count) and count <= way.size - 1
 
-  if way.size > 1 {
-    no_way_is_shorter(routes, way[1..])
-    prove is_within_one(routes.course, routes.moves, way[1], way[0])
-  }
+  if way.size > 1 { no_way_is_shorter(routes, way[1..]) }
 }
