@@ -6,6 +6,9 @@ import ./grid { Heading, Spot, cell_count, height, width }
 // between need room to get out of the way.
 const braking_distance = 4
 
+// Where there's a choice, sidesteps come last, since they're the slowest work.
+const preferred: List<Heading> = [:east, :west, :south, :north]
+
 // The walls, and the size of the block that has to get round them.
 pub data Course { walls: List<Bool>, length: Int, breadth: Int }
   where walls.size == cell_count and length > 0 and breadth > 0
@@ -150,7 +153,7 @@ pub fn Routes.heading_from(self, place: Spot) -> Heading? {
   }
 
   moves = try @moves_from(place)
-  nearer = Heading.all.filter(heading => @moves_from(place.toward(heading)) == moves - 1)
+  nearer = preferred.filter(heading => @moves_from(place.toward(heading)) == moves - 1)
   roomy = nearer.first_where(heading => {
     @course.fits(place.shifted(heading.dx * braking_distance, heading.dy * braking_distance))
   })
