@@ -1,6 +1,7 @@
 import shading { Vec2, vec2 }
 import test_tabs { BrowserTab, TestColor, css, open_blank_tab, open_tab, wait }
 import ./district { District }
+import ./field { ambulance_at }
 import ./grid { Heading, Spot, cell_count }
 import ./round { Round }
 
@@ -154,9 +155,9 @@ test "the page outlasts random use" {
 
 fn score(tab: BrowserTab) -> List<Text> { tab.texts(css(".score dd")) }
 
-fn nose(tab: BrowserTab) -> F32 {
-  F32(114 - (score(tab)[0].to_int() else panic("there's no score")))
-}
+fn to_go(tab: BrowserTab) -> Int { score(tab)[0].to_int() else panic("there's no score") }
+
+fn nose(tab: BrowserTab) -> F32 { F32(114 - to_go(tab)) }
 
 fn advice(tab: BrowserTab) -> Text { tab.texts(css(".advice")).join("") }
 
@@ -448,6 +449,59 @@ test "a person can get through, and their time is kept after a reload" {
   expect score(tab) == ["101", "0:00", time]
 }
 
+// Steers, and hauls the gaps from the opposite side round to the lamps until it's made this many
+// moves. They all have to lead toward the bay, since "To go" is how it counts them.
+fn drive_leg(tab: BrowserTab, edit place: Spot, heading: Heading, moves: Int) {
+  (from, before) = (copy place, to_go(tab))
+  tab.click(button_for(heading))
+  loop {
+    body = ambulance_at(place)
+    (behind, ahead) = (body.beyond(heading.opposite(), 2), body.beyond(heading, 2))
+    aside = if heading == :east { vec2(0, 4) } else { vec2(-6.5, 0) }
+    last = body.beyond(heading, if heading == :east { 5 } else { -1 })
+    tab.press("s")
+    point_to(tab, behind)
+    tab.pointer_down()
+    for stop in [behind, behind + aside, ahead + aside, ahead, last] {
+      point_to(tab, stop)
+      for _ in 0..7 {
+        wait(100ms)
+        made = before - to_go(tab)
+        place = from.shifted(heading.dx * made, heading.dy * made)
+        if made >= moves { return tab.pointer_up() }
+      }
+    }
+
+    tab.pointer_up()
+    wait(100ms)
+  }
+}
+
+test "a person can steer round the pond, and their time replaces the old course's for good" {
+  set_time_limit(12m)
+  tab = open_game()
+  tab.store(:local, "best-times", `{"by_district":{"market":70,"park":75}}`)
+  tab.press("n")
+  wait(200ms)
+  var place = field.start
+  for (heading, moves) in [(Heading.east, 40), (:south, 6), (:east, 45), (:north, 6), (:east, 16)] {
+    drive_leg(tab, edit place, heading, moves)
+  }
+
+  time = score(tab)[1]
+  expect score(tab) == ["0", time, time] and tab.is_visible("That’s your best here.")
+  tab.press("x")
+  wait(1s)
+  expect shown_heading(tab) == ["Ahead"] and score(tab)[1] == time
+
+  tab.reload()
+  wait(200ms)
+  expect score(tab)[2] == "1:10"
+  tab.press("n")
+  wait(200ms)
+  expect score(tab) == ["113", "0:00", time]
+}
+
 test "each district shows its own best time, or none" {
   set_time_limit(4m)
   tab = open_game()
@@ -723,6 +777,18 @@ test "the buttons' arrows follow the screen's shape, and the buttons cover none 
       expect box.y >= canvas.y + canvas.height and box.y + box.height <= F64(height)
     }
   }
+}
+
+test "the autopilot steers for itself, until a person does" {
+  set_time_limit(4m)
+  tab = open_game()
+  tab.press("x")
+  tab.press("a")
+  wait(200ms)
+  expect is_on(tab, "Autopilot") and shown_heading(tab) == ["Ahead"]
+  tab.press("q")
+  wait(200ms)
+  expect not is_on(tab, "Autopilot") and shown_heading(tab) == ["Left"]
 }
 
 test "steering does nothing while the help is open" {

@@ -77,7 +77,8 @@ pub fn Round.sound_siren(edit self) {
 pub fn Round.steer(edit self, heading: Heading) {
   claim @crowd.field.heading == if @has_arrived() { old @crowd.field.heading } else { heading }
 
-  // It doesn't start the clock, drop a haul or redirect the siren's wave.
+  // It doesn't move the ambulance, start the clock, drop a haul or redirect the siren's wave.
+  claim @crowd.field.place == old @crowd.field.place
   claim identical(self, Round { ..old self, crowd: @crowd })
 
   @crowd.steer(heading)
