@@ -1,5 +1,5 @@
 // The paint on the road: the bay, and a dashed line that shows a shortest way to it.
-import shading { Quad, Rgba, Vec2, fract, rgb, vec2 }
+import shading { Quad, Rgba, Vec2, fract, rgb, transparent, vec2 }
 import ../field { Field, ambulance_at, bay }
 import ../lens { Lens }
 import ./ambulance { half_size }
@@ -37,6 +37,9 @@ pub fn Stretch.color_at(self, point: Vec2, ambulance: Vec2, lens: Lens) -> Rgba 
   is_dash = fract((along + 1.5 - @to_go) / 3) < 0.4
   is_in_view = box(point - ambulance, half_size + vec2(2, 1), 0) > 0
     and box(point - bay_center, half_size, 0) > 0
-  stroke = lens.cover(outline(shapes.segment(point, @from, @to), 0.16))
-  paint.with_alpha(if is_dash and is_in_view { stroke * 0.4 } else { 0 })
+  if not is_dash or not is_in_view { return transparent }
+
+  // A dark edge keeps it clear over the glowing tiles, which crowd round the ambulance.
+  distance = shapes.segment(point, @from, @to)
+  (paint * lens.cover(distance - 0.09)).with_alpha(lens.cover(distance - 0.22) * 0.75)
 }
