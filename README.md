@@ -5,6 +5,7 @@ An ambulance has to cross a crowd of tiles that's almost solid. A tile can hop i
 - With a keyboard, Tab to the crowd. The **arrows** point, and holding the **space bar** presses.
 - **Steer** with W (ahead), Q (left), E (right) and X (back), as the driver sees them, or with the four arrow buttons. The ambulance never turns. Each round begins with ahead, and a heading stays until it's changed. Steering doesn't drop a haul, and does nothing while the help is open or after arrival.
 - Lamps stand along the side that leads: four for ahead or back, and nine for left or right. Bring gaps to them until all are green, and the ambulance moves one cell. Those gaps come out on the opposite side, and can be hauled round again. At a wall or the edge, a lamp is an amber cross, and the ambulance waits.
+- Under a limit of 5, a tile that's caught between the ambulance and a wall has too many neighbors ever to hop. So a straight drive can stall one cell short of a wall. The advice then says to steer, and the dashed line never asks for such a move.
 - The round ends when the ambulance stands exactly in its bay, from whichever side. **To go** is the fewest moves to there, going round walls and ignoring tiles, so it can rise. The dashed line shows one such way.
 - The **siren** (S) sweeps far pockets toward the side that led when it was sounded, once in 20 seconds.
 - The clock starts at your first press or siren, or when the ambulance first moves in any direction, if that's sooner. Pointing and steering don't start it, and going back to the start doesn't stop it.
@@ -26,23 +27,26 @@ The brief leaves the limit open. Here a tile's neighbors are the eight cells aro
 | Proved | Where the proof stops |
 |-|-|
 | The numbers of tiles and gaps never change during a round, whatever the player does. | The numbers that a district starts with, and the function that counts them, are only tested. |
-| During a round, the field changes only by hops and advances, even under the pointer, the siren or the autopilot. In a hop, one tile moves into the gap beside it, and is within the limit where it starts and where it lands. In an advance, the ambulance moves one cell, into cells that were all empty. | A crowd that never moved would keep this rule. That hops and advances are ever tried is only tested. |
+| During a round, the cells change only by hops and advances, even under the pointer, the siren or the autopilot. In a hop, one tile moves into the gap beside it, and is within the limit where it starts and where it lands. In an advance, the ambulance moves one cell by its heading, into cells that were all empty. | A crowd that never moved would keep this rule. That hops and advances are ever tried is only tested. |
 | No tile hops into a lone gap, nobody is run over, and no wall moves. The ambulance is always one whole block. | That the walls stand where the scenery is drawn is only tested. |
-| A hop that's tried and is within the limit is never refused, and the tile is then free to hop straight back. When the ambulance is asked to advance, it does so if all four cells ahead are empty and it hasn't yet arrived. | Which hops are tried, and when the ambulance is asked, are only tested. |
+| A hop that's tried and is within the limit is never refused, and the tile is then free to hop straight back. When the ambulance is asked to advance, it does so if every cell of its leading side is empty and it isn't in its bay. | Which hops are tried, and when the ambulance is asked, are only tested. |
+| A round begins heading ahead. An order to steer sets the heading, unless the ambulance has arrived, and leaves the hand and the clock's time as they were. While the autopilot is off, the game's steps never change the heading. | Which key or button gives which heading, the buttons' arrows, and that the page neither steers in the help nor lets go of a haul, are only tested. |
+| The page is given the true fewest moves to the bay: some way round the walls takes that many, and none takes fewer. It's 0 only in the bay. The way that's found for the dashed line is such a way. | Printing the number and drawing the line are only tested. So is there being a way from every place in each district, without which the page would panic. |
 | A round's tiles obey its district's limit, which is 5 or 6. The page is given that district, and that field's numbers of tiles and gaps. | Printing them is only tested, for every district, in the footer and the help. |
-| A tile that hops is marked with the time, and one that hasn't moved keeps its mark. Until the ambulance arrives it has four lamps, and each is set to clear just if its cell is empty. | That time passes, where the lamps are drawn, and turning marks and lamps into colors are only tested. |
-| Once the game has been given a press or an order, the autopilot never starts by itself. A press always stops it, and a new press grabs where it lands. The game leaves a round by itself only if it's finished and the autopilot is on. | The ten seconds, and how the page passes on presses and keys, are only tested. |
-| A round that the autopilot has steered counts as helped, until another begins from the start with nothing on the clock. A person's own driving or orders never make it so. Only a finished round that wasn't helped can be entered as a best time. Entering one keeps the faster time, and leaves the other districts alone. | That the clock's time is the one that's entered, saved and shown is only tested. |
-| Each step of a round from the ambulance's first move to its arrival is added to the clock, and none after that is. | That a press or the siren starts the clock sooner, and that the page takes 60 steps a second, are only tested. |
+| A tile that hops is marked with the time, and one that hasn't moved keeps its mark. Until the ambulance arrives it has a lamp for each cell of its leading side, and each is set to what's in that cell. | That time passes, where the lamps are drawn, and turning marks and lamps into colors are only tested. |
+| Once the game has been given a press or an order, the autopilot never starts by itself. A press always stops it, as steering does before arrival, and a new press grabs where it lands. The game leaves a round by itself only if it's finished and the autopilot is on. | The ten seconds, and how the page passes on presses and keys, are only tested. |
+| A round that the autopilot has steered counts as helped, until another begins from the start with nothing on the clock. A person's own driving or orders never make it so. Only a finished round that wasn't helped can be entered as a best time. Entering one keeps the faster time, and leaves the other districts alone. Only Night Market and Cooling Glass keep their times under the names that they had before steering. | That the clock's time is the one that's entered, saved and shown is only tested. |
+| Each step of a round from the ambulance's first move to its arrival is added to the clock, even if it goes back to the start, and none after that is. | That a press or the siren starts the clock sooner, that nothing else does, and that the page takes 60 steps a second, are only tested. |
 
-moves.stet defines a hop and an advance, apart from the code that makes them. A field has a history, which only proofs see, and each entry has to be one such move from the last. A round can only add to that history, so a new way to move a tile has to be proved lawful too.
+moves.stet defines a hop, an advance and a change of heading, apart from the code that makes them. A field has a history, which only proofs see, and each entry has to be one such move from the last. A round can only add to that history, so a new way to move a tile has to be proved lawful too.
 
 The proofs are about calls that return, and nothing proves that the page never panics. The few operations that the compiler can't prove safe, mostly sums that could overflow, are **checked at run time**. None of the rules above is left to such a check.
 
 These are also **only tested**:
-- That the hand and the siren steer gaps, that the siren takes 20 seconds to recharge, and that part of the crowd stays frozen.
-- That the districts can be crossed. The autopilot crosses each from two random layouts, and nothing proves that every layout can be.
-- The page's text, controls and keys, and that it keeps the round while the GPU is away or the tab is hidden.
+- That the hand and the siren steer gaps, where the siren closes, that it takes 20 seconds to recharge, and that part of the crowd stays frozen.
+- That the districts can be crossed. The autopilot crosses each from four random layouts in under four minutes, and gets to the bay from every corner. Nothing proves that every layout can be crossed, and from a far corner of The Colonnade it often takes over four minutes.
+- The districts' courses: the number of sidesteps, which bridges are open, and that no straight lane gets past the columns.
+- The page's text, advice, controls, keys and close-up, and that it keeps the round while the GPU is away or the tab is hidden.
 - The picture. Tests look at pixels of the tiles, gaps, ambulance, lamps, route, rings and scenery. None checks the sliding and shivering of tiles, the glow or the beacons, and it has only been seen on a software GPU.
 
 ## The code
@@ -51,6 +55,7 @@ It's all in site/src. Read it in this order.
 | Files | What they have |
 |-|-|
 | grid, moves, field | The rules, in whole numbers, with their claims |
+| routes | The fewest moves round the walls, for the ambulance and for the autopilot's hauls |
 | crowd, hand, siren | Which hops are tried, and when each tile last moved |
 | district, round, autopilot, game | The layouts, one crossing, and one round after another |
 | lens, art/ | The camera and the shaders, beginning at art/scene.stet |
