@@ -3,16 +3,18 @@ An ambulance has to cross a crowd of tiles that's almost solid. A tile can hop i
 
 - **Point** to jiggle the crowd. **Press and drag** to haul a pocket, which gathers the lone gaps that it touches.
 - With a keyboard, Tab to the crowd. The **arrows** point, and holding the **space bar** presses.
-- **Steer** with W (ahead), Q (left), E (right) and X (back), as the driver sees them, or with the four arrow buttons. The ambulance never turns. Each round begins with ahead, and a heading stays until it's changed. Steering doesn't drop a haul, and does nothing while the help is open or after arrival.
+- **Steer** with W (ahead), Q (left), E (right) and X (back), as the driver sees them, or with the four arrow buttons, which read ← ↑ ↓ → on every screen. The ambulance never turns. Each round begins with ahead, and a heading stays until it's changed. Steering doesn't drop a haul, and does nothing while the help is open or after arrival.
 - Lamps stand along the side that leads: four for ahead or back, and nine for left or right. Bring gaps to them until all are green, and the ambulance moves one cell. Those gaps come out on the opposite side, and can be hauled round again. At a wall or the edge, a lamp is an amber cross, and the ambulance waits.
 - Under a limit of 5, a tile that's caught between the ambulance and a wall has too many neighbors ever to hop. So a straight drive can stall one cell short of a wall. The advice then says to steer, and the dashed line never asks for such a move.
 - The round ends when the ambulance stands exactly in its bay, from whichever side. **To go** is the fewest moves to there, going round walls and ignoring tiles, so it can rise. The dashed line shows one such way.
 - The **siren** (S) sweeps far pockets toward the side that led when it was sounded, once in 20 seconds.
-- The clock starts at your first press or siren, or when the ambulance first moves in any direction, if that's sooner. Pointing and steering don't start it, and going back to the start doesn't stop it.
+- The **horn** (H) shoos the tiles off the lamps, one after another from the lowest row or column. Each steps straight out from the ambulance. Failing that, one on an end lamp steps sideways, just past that end, and any other stays. These steps are hops, so a tile also stays if the limit forbids them, even with a gap beside it. A flash shows that the horn sounded, and it makes no noise.
+- The horn is ready when a round begins, and takes two seconds to recharge, apart from the siren and even if nothing moved. It doesn't drop a haul or take over from the autopilot, which never uses it. It does nothing while it's recharging, while the help is open or after arrival.
+- The clock starts at your first press, siren or horn, or when the ambulance first moves in any direction, if that's sooner. Pointing and steering don't start it, and going back to the start doesn't stop it.
 - There are five districts, with different walls, densities and limits. Festival Park, Three Bridges and The Colonnade can't be crossed in a straight line, but no shortest way needs more than 24 sidesteps.
 - The browser keeps one best time for each district, over all of its layouts, unless the autopilot helped. Times from when those three districts were straight aren't shown or compared.
 - The **autopilot** (A) plays with the same hand, steering and siren as you, from wherever the ambulance is. Pressing on the crowd or steering takes over from it. While it's on, it goes to the next district six seconds after it arrives.
-- The autopilot also starts by itself, once, ten seconds after the page opens. It doesn't if by then you've pressed on the crowd, steered, sounded the siren, started over, changed district or switched it on yourself. Pointing and zooming don't put it off, and the ten seconds wait while the help is open.
+- The autopilot also starts by itself, once, ten seconds after the page opens. It doesn't if by then you've pressed on the crowd, steered, sounded the siren or the horn, started over, changed district or switched it on yourself. Pointing and zooming don't put it off, and the ten seconds wait while the help is open.
 - Z zooms in, R starts over, N goes to the next district, and ? pauses and explains.
 
 It's written in Stet, and needs a browser that has WebGPU.
