@@ -144,12 +144,26 @@ view Controls(now: Status) {
   </div>
 }
 
+table steering_label(heading: Heading) -> (Str, Str) {
+  :east  => ("Ahead", "W")
+  :north => ("Left", "Q")
+  :south => ("Right", "E")
+  :west  => ("Back", "X")
+}
+
+// Their arrows read ← ↑ ↓ →, whichever way the picture is turned.
 view Steering(now: Status) {
+  live headings: List<Heading> = if session.is_turned {
+    [:north, :east, :west, :south]
+  } else {
+    [:west, :north, :south, :east]
+  }
+
   <div class="steering" role="group" aria-label="Steering">
-    <SteeringButton label="Left" data-tip-keys="Q" heading={:north} now={now}/>
-    <SteeringButton label="Ahead" data-tip-keys="W" heading={:east} now={now}/>
-    <SteeringButton label="Right" data-tip-keys="E" heading={:south} now={now}/>
-    <SteeringButton label="Back" data-tip-keys="X" heading={:west} now={now}/>
+    for heading in @headings {
+      (label, shortcut) = steering_label(heading)
+      <SteeringButton label={label} data-tip-keys={shortcut} heading={heading} now={now}/>
+    }
   </div>
 }
 

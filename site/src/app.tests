@@ -779,6 +779,23 @@ test "the buttons' arrows follow the screen's shape, and the buttons cover none 
   }
 }
 
+test "the steering buttons read left, up, down and right on every screen, and Tab goes the same way" {
+  set_time_limit(4m)
+  tab = open_game()
+  (wide, tall) = ("Back Left Right Ahead", "Left Ahead Back Right")
+  for (width, height, order) in [(1300, 840, wide), (390, 800, tall), (667, 375, wide)] {
+    tab.resize(width, height)
+    wait(200ms)
+    buttons = Heading.all.map(button_for).sorted_by(button => tab.bounding_box(button).x)
+    expect buttons.join(" ") == order
+    expect buttons.map(button => arrow_on(tab, button)).join(" ") == "left up down right"
+    for k in 1..4 {
+      tab.press_in(buttons[k - 1], "tab")
+      expect tab.is_focused(buttons[k])
+    }
+  }
+}
+
 test "the autopilot steers for itself, until a person does" {
   set_time_limit(4m)
   tab = open_game()
