@@ -99,12 +99,17 @@ fn Crowd.nudge(edit self, gap: Spot, pull: Vec2) -> Spot {
 
   heading = choose_heading(F32(@rng.float()), pull)
   from = gap.toward(heading)
-  if not @field.hop(from, heading.opposite()) { return gap }
+  if @hop(from, heading.opposite()) { from } else { gap }
+}
+
+// Moves a tile along with its mark, and returns false if the field doesn't let it.
+fn Crowd.hop(edit self, from: Spot, heading: Heading) -> Bool {
+  if not @field.hop(from, heading) { return false }
 
   mark = @marks[from.index()]
-  lag = lag_after(mark.lag, @age_of(mark)) + heading.vector()
-  @marks[gap.index()] = Mark { moved_at: @time, lag, grain: mark.grain }
-  from
+  lag = lag_after(mark.lag, @age_of(mark)) - heading.vector()
+  @marks[from.toward(heading).index()] = Mark { moved_at: @time, lag, grain: mark.grain }
+  true
 }
 
 // Half of all rolls go east or west, and half south or north. The pull decides how each is split.
@@ -113,6 +118,34 @@ fn choose_heading(roll: F32, pull: Vec2) -> Heading {
     if roll * 4 < 1 + pull.x { :east } else { :west }
   } else {
     if roll * 4 < 3 + pull.y { :south } else { :north }
+  }
+}
+
+// Asks each tile on a lamp to step off, from the lowest row or column. The order matters, since
+// one that has gone sideways leaves the next more room.
+pub fn Crowd.shoo(edit self) {
+  // Every hop is from a lamp to a cell that isn't one, so no tile can go twice.
+  claim before Field.hop(_, from, heading) {
+    (old @field).is_lamp(from) and not (old @field).is_lamp(from.toward(heading))
+  }
+
+  // It never puts anything in the ambulance's way, or disturbs a tile that wasn't.
+  claim every spot: Spot {
+    if (old @field).is_lamp(spot) {
+      @field.at(spot) == (old @field).at(spot) or @field.at(spot) == :gap
+    } else {
+      @field.at(spot) == :tile or (old @field).at(spot) != :tile
+    }
+  }
+
+  claim @field.place == old @field.place and @field.heading == old @field.heading
+  claim identical(@time, old @time)
+
+  (lamps, out) = (@field.leading_side(), @field.heading)
+  (lower, higher) = out.sideways()
+  for k, lamp in lamps {
+    if @hop(lamp, out) { continue }
+    if k == 0 { _ = @hop(lamp, lower) } else if k == lamps.size - 1 { _ = @hop(lamp, higher) }
   }
 }
 

@@ -231,13 +231,14 @@ proof fn routes_see_walls(field: Field, place: Spot) {
   claim field.routes.course.has_room(place.x, place.y) == field.has_room(place)
 }
 
+// Whether the ambulance would cover this spot after its next move, and doesn't now.
+pub spec fn Field.is_lamp(self, spot: Spot) -> Bool {
+  ambulance_at(@place.toward(@heading)).has(spot) and not ambulance_at(@place).has(spot)
+}
+
 // The cells that have to be empty for the ambulance to move.
 pub fn Field.leading_side(self) -> List<Spot> {
-  // They're the ones that it would cover after the move, and doesn't now.
-  claim every spot: Spot {
-    result.has(spot)
-      == (ambulance_at(@place.toward(@heading)).has(spot) and not ambulance_at(@place).has(spot))
-  }
+  claim every spot: Spot { result.has(spot) == @is_lamp(spot) }
 
   ambulance_at(@place).side(@heading)
 }

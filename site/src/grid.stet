@@ -23,6 +23,12 @@ pub table Heading.opposite(self) -> Heading {
   :north => :south
 }
 
+// The two headings at right angles to it.
+pub table Heading.sideways(self) -> (Heading, Heading) {
+  :east or :west   => (:north, :south)
+  :south or :north => (:west, :east)
+}
+
 pub fn Heading.vector(self) -> Vec2 { vec2(F32(@dx), F32(@dy)) }
 
 pub fn Spot.is_on_grid(self) -> Bool { 0 <= @x < width and 0 <= @y < height }
