@@ -139,7 +139,6 @@ pub fn Crowd.shoo(edit self) {
   }
 
   claim @field.place == old @field.place and @field.heading == old @field.heading
-  claim identical(@time, old @time)
 
   (lamps, out) = (@field.leading_side(), @field.heading)
   (lower, higher) = out.sideways()

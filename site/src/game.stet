@@ -1,5 +1,6 @@
 // One round after another, and whose hand is on the crowd.
 import ./autopilot { Autopilot }
+import ./crowd { Crowd }
 import ./district { District }
 import ./grid { Heading }
 import ./hand { Touch }
@@ -14,7 +15,13 @@ const seconds_at_hospital: F32 = 6
 const seconds_before_siren: F64 = 8
 
 // `press` comes at the start of each press on the crowd, which may be over before the next step.
-pub type Order = begin(District) | steer(Heading) | sound_siren | toggle_autopilot | press
+pub type Order =
+  | begin(District)
+  | steer(Heading)
+  | sound_siren
+  | sound_horn
+  | toggle_autopilot
+  | press
 
 // `unattended` is the seconds since the page opened, until the first press or order. `was_helped`
 // says whether the autopilot has driven any of this round.
@@ -73,11 +80,15 @@ pub fn Game.obey(edit self, order: Order) {
       and (@round.crowd.field.heading == heading or old @round.has_arrived())
   }
 
+  // The horn sounds for no other order.
+  claim (Round.sound_horn called) == (order is :sound_horn)
+
   @unattended = none
   match order {
     :begin(district) => @begin(district)
     :steer(heading) => @take_wheel(heading)
     :sound_siren => @round.sound_siren()
+    :sound_horn => @round.sound_horn()
     :toggle_autopilot => if @is_on_autopilot() { @autopilot = none } else { @engage_autopilot() }
     :press => @take_over()
   }
@@ -123,6 +134,9 @@ pub fn Game.step(edit self, touch: Touch?, seconds: F32) {
   // A person's heading stays as they set it, and their own driving never counts as help.
   claim @is_on_autopilot() or @round.crowd.field.heading == old @round.crowd.field.heading
   claim @is_on_autopilot() or @was_helped == old @was_helped
+
+  // The autopilot doesn't use the horn.
+  claim never uses Crowd.shoo
 
   if touch?.is_pressed == true {
     @unattended = none

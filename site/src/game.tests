@@ -42,6 +42,7 @@ test "after any order, the autopilot no longer starts by itself" {
   orders: List<Order> = each(
     [:begin(:market)],
     [:sound_siren],
+    [:sound_horn],
     [:press],
     [:steer(:east)],
     [:toggle_autopilot, :toggle_autopilot],
@@ -135,4 +136,26 @@ test "the autopilot takes over at the pond, heading back, and brings the ambulan
   game.obey(:steer(:west))
   game.play_to_hospital()
   expect game.was_helped and game.round.clock < 240
+}
+
+test "a haul goes on through the horn, and the next round begins with it ready" {
+  var game = Game()
+  game.obey(:steer(:south))
+  game.hold(press, 1)
+  game.obey(:sound_horn)
+  game.hold(Touch { at: vec2(100, 10), is_pressed: true }, 1)
+  expect (game.round.hand.at.x - 72).abs() < 0.01 and game.round.crowd.field.heading == :south
+  expect not game.round.can_sound_horn()
+  game.obey(:begin(:market))
+  expect game.round.can_sound_horn()
+}
+
+test "the autopilot never sounds the horn, and drives on when a person does" {
+  var game = Game()
+  game.obey(:toggle_autopilot)
+  game.hold(none, 10)
+  expect game.round.horn.age > 10
+  game.obey(:sound_horn)
+  game.hold(none, 1)
+  expect game.is_on_autopilot() and not game.round.can_sound_horn()
 }

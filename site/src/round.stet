@@ -5,19 +5,21 @@ import ./district { District }
 import ./field { ambulance_at }
 import ./grid { Heading }
 import ./hand { Hand, Touch }
+import ./horn { Horn }
 import ./siren { Siren }
 
 // The crowd jostles for this long before a round begins, so that it already has its channels.
 const warm_up_seconds = 30
 
 // The ambulance moves a whole cell at a time, and its picture glides after it, to `shown_center`.
-// `clock` is the seconds from the first press, siren or advance until the ambulance arrives, and
-// `parked` is the seconds since.
+// `clock` is the seconds from the first press, siren, horn or advance until the ambulance arrives,
+// and `parked` is the seconds since.
 pub type Round {
   pub readonly district: District,
   pub readonly crowd: Crowd,
   pub readonly hand: Hand = Hand {},
   pub readonly siren: Siren = Siren {},
+  pub readonly horn: Horn = Horn {},
   pub readonly clock: F64 = 0,
   pub readonly parked: F32 = 0,
   pub readonly shown_center: Vec2 = ambulance_at(field.start).center(),
@@ -36,6 +38,19 @@ pub type Round {
   // Every hop obeys the limit at both ends, even under the pointer, and the ambulance advances only
   // by its heading, into empty cells. Nothing else moves anything.
   claim every method { @crowd.field.follows(old @crowd.field) }
+  // The horn sounds only on the clock, and two seconds or more after it last did. Nothing but a
+  // step recharges it.
+  claim every pub method {
+    if Crowd.shoo called {
+      Crowd.shoo.calls.size == 1
+        and old @horn.age >= 2
+        and @horn.age == 0
+        and @has_begun
+        and not old @has_arrived()
+    } else {
+      identical(@horn, old @horn) or Crowd.jostle called
+    }
+  }
 
 pub fn Round.new(district: District, seed: Int) -> Round {
   claim result.district == district and result.is_fresh()
@@ -58,6 +73,7 @@ pub spec fn Round.is_fresh(self) -> Bool {
     and @crowd.field.heading == :east
     and @clock == 0
     and not @has_begun
+    and @horn.age >= 2
 }
 
 pub fn Round.has_arrived(self) -> Bool { @crowd.field.has_arrived() }
@@ -70,6 +86,25 @@ pub fn Round.sound_siren(edit self) {
   if @can_sound_siren() {
     center = ambulance_at(@crowd.field.place).beyond(@crowd.field.heading, 2)
     @siren = Siren { center, age: 0 }
+    @has_begun = true
+  }
+}
+
+pub fn Round.can_sound_horn(self) -> Bool { @horn.is_ready() and not @has_arrived() }
+
+pub fn Round.sound_horn(edit self) {
+  // It sounds whenever it may, and otherwise leaves nothing to happen later.
+  claim (Crowd.shoo called) == (old @horn.age >= 2 and not old @has_arrived())
+  claim Crowd.shoo called or identical(self, old self)
+
+  // It doesn't steer, drop a haul or use up the siren.
+  claim @crowd.field.place == old @crowd.field.place
+  claim @crowd.field.heading == old @crowd.field.heading
+  claim identical(self, Round { ..old self, crowd: @crowd, horn: @horn, has_begun: @has_begun })
+
+  if @can_sound_horn() {
+    @crowd.shoo()
+    @horn = Horn { heading: @crowd.field.heading, age: 0 }
     @has_begun = true
   }
 }
@@ -98,6 +133,9 @@ pub fn Round.step(edit self, touch: Touch?, seconds: F32) {
     identical(@clock, old @clock + F64(seconds))
   }
 
+  // The horn recharges by the same seconds.
+  claim identical(@horn.age, old @horn.age + F64(seconds))
+
   // The heading stays, and the ambulance goes at most one cell that way.
   spec place = old @crowd.field.place
   spec heading = old @crowd.field.heading
@@ -107,6 +145,7 @@ pub fn Round.step(edit self, touch: Touch?, seconds: F32) {
   was_parked = @has_arrived()
   @hand.follow(touch, seconds)
   @siren.age += seconds
+  @horn.age += F64(seconds)
   @crowd.jostle(seconds, gap => @hand.urge_at(gap.center()).plus(@siren.urge_at(gap.center())))
 
   // It waits for its picture, so that it doesn't dart across a hollow.

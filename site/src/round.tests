@@ -1,4 +1,5 @@
 import shading { vec2 }
+import ./crowd { stragglers }
 import ./field { Field, deserted, drive, start }
 import ./grid { Block, Spot }
 
@@ -200,4 +201,51 @@ test "the siren closes on the middle of the side that led when it was sounded" {
   round.steer(heading.opposite())
   round.hold(none, 1)
   expect round.siren.center == center
+}
+
+test "the horn clears the lamps and starts the clock, and the ambulance moves at the next step" {
+  var round = round_on(stragglers([(13, 34), (13, 35), (13, 36), (13, 37)]))
+  round.sound_horn()
+  expect round.crowd.field.leading_side().all(lamp => round.crowd.field.at(lamp) == :gap)
+  round.step(none, tick)
+  expect round.crowd.field.place == start.toward(:east) and round.clock == F64(tick)
+}
+
+test "the horn takes two seconds to recharge, though nothing moved, however old the round is" {
+  var round = round_on(Field(6, Set(), Set()))
+  round.step(none, each(0, 30, 3600, 365 * 86_400))
+  round.sound_horn()
+  for _ in 0..120 {
+    expect not round.can_sound_horn()
+    round.sound_horn()
+    round.step(none, tick)
+  }
+
+  expect round.can_sound_horn() and (round.clock - 2).abs() < 0.001
+}
+
+test "a horn that's recharging moves nothing" {
+  var round = round_on(stragglers([(13, 35)]))
+  round.steer(:west)
+  round.sound_horn()
+  round.steer(:east)
+  round.sound_horn()
+  expect round.crowd.field.at(Spot { x: 13, y: 35 }) == :tile
+}
+
+test "the horn and the siren recharge separately" {
+  var round = Round(:market, 1)
+  round.sound_horn()
+  expect round.can_sound_siren()
+  round.hold(none, 2)
+  round.sound_siren()
+  expect round.can_sound_horn()
+}
+
+test "after arrival, the horn does nothing" {
+  var parked = deserted()
+  _ = drive(edit parked, :east)
+  var round = round_on(parked)
+  round.sound_horn()
+  expect not round.can_sound_horn() and round.horn == Horn {}
 }
