@@ -55,8 +55,9 @@ html, body { height: 100%; overflow: hidden; }
 .controls select { width: auto; margin-right: 0.5rem; }
 .controls [aria-pressed="true"] { color: var(--primary-text); }
 
-/* The button fills from the left as the siren recharges. */
+/* Each button fills from the left as it recharges. */
 .siren { background: linear-gradient(#2459d8, #2459d8) no-repeat #141b30; color: white; }
+.horn { background: linear-gradient(#a85a08, #a85a08) no-repeat #141b30; color: white; touch-action: none; }
 
 .steering { display: flex; gap: 0.25rem; }
 .steering button { background: #141b30; touch-action: none; }

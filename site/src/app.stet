@@ -11,7 +11,7 @@ import ./records
 import ./session
 import ./status { Status, as_clock }
 
-type Control = steer(Heading) | siren | autopilot | close_up | restart | next | help
+type Control = steer(Heading) | siren | horn | autopilot | close_up | restart | next | help
 
 const commands: List<Command<Control>> = [
   Command { id: :steer(:east), label: "Steer ahead", keys: "w" },
@@ -19,6 +19,7 @@ const commands: List<Command<Control>> = [
   Command { id: :steer(:south), label: "Steer right", keys: "e" },
   Command { id: :steer(:west), label: "Steer back", keys: "x" },
   Command { id: :siren, label: "Sound the siren", keys: "s" },
+  Command { id: :horn, label: "Sound the horn", keys: "h" },
   Command { id: :autopilot, label: "Turn the autopilot on or off", keys: "a" },
   Command { id: :close_up, label: "Zoom in or out", keys: "z" },
   Command { id: :restart, label: "Start over", keys: "r" },
@@ -33,6 +34,7 @@ fn use(control: Control) {
   match control {
     :steer(heading) => session.steer(heading)
     :siren => session.give(:sound_siren)
+    :horn => session.sound_horn()
     :autopilot => session.give(:toggle_autopilot)
     :close_up => session.toggle_close_up()
     :restart => session.give(:begin(now.district))
@@ -117,6 +119,7 @@ view Controls(now: Status) {
     >
       <Icon name={icons.siren}/><span class="word">"Siren"</span>
     </button>
+    <HornButton now={now}/>
     <button
       class="ghost"
       aria-label="Autopilot"
@@ -142,6 +145,26 @@ view Controls(now: Status) {
       <Icon name={icons.circle_question_mark}/>
     </IconButton>
   </div>
+}
+
+// Like a steering button, it acts as soon as it's touched, and leaves the focus where it is. Only a
+// key's click counts, since a pointer's may come after the horn has recharged. While it recharges
+// it's only marked as disabled, since a button that really is can't keep or refuse the focus.
+view HornButton(now: Status) {
+  <button
+    class="horn"
+    aria-label="Horn"
+    disabled={now.cells_to_go == 0}
+    aria-disabled={not now.can_sound_horn}
+    style.background-size="{now.horn_percent}% 100%"
+    data-tip="Shoo tiles off the lamps"
+    data-tip-keys="H"
+    on.pointerdown={if event.button == 0 { use(:horn) }}
+    on.mousedown={event.prevent_default()}
+    on.click={if event.click_count == 0 { use(:horn) }}
+  >
+    <Icon name={icons.megaphone}/><span class="word">"Horn"</span>
+  </button>
 }
 
 table steering_label(heading: Heading) -> (Str, Str) {

@@ -336,9 +336,10 @@ test "the autopilot gets through, green waves greet it, and the next district is
   )
   expect tab.texts(css("h2")) == ["Through in {score(tab)[1]}"]
   expect tab.is_visible("With the autopilot’s help.") and score(tab).size == 2
+  expect tab.is_disabled("Horn") and tab.attribute("Horn", "disabled") is not none
   tab.click("On to Festival Park")
   wait(200ms)
-  expect tab.value("District") == "park" and score(tab)[0] != "0"
+  expect tab.value("District") == "park" and score(tab)[0] != "0" and tab.is_enabled("Horn")
 }
 
 fn is_on(tab: BrowserTab, button: Str) -> Bool { tab.attribute(button, "aria-pressed") == "true" }
@@ -621,10 +622,10 @@ fn hold_key(tab: BrowserTab, key: Str) {
 }
 
 test "every shortcut acts once, wherever the focus is and however long it's held" {
-  set_time_limit(5m)
+  set_time_limit(20m)
   tab = open_game()
   controls: List<Text> = [
-    "District", "Siren", "Autopilot", "Close-up", "Start over", "How it works", "Back",
+    "District", "Siren", "Horn", "Autopilot", "Close-up", "Start over", "How it works", "Back",
   ]
   for place in controls + [css("canvas")] {
     for command in commands {
@@ -636,6 +637,7 @@ test "every shortcut acts once, wherever the focus is and however long it's held
       match command.id {
         :steer(heading) => expect shown_heading(tab) == [button_for(heading)]
         :siren => expect tab.is_disabled("Siren")
+        :horn => expect tab.is_disabled("Horn")
         :autopilot => expect is_on(tab, "Autopilot") != was_on_autopilot
         :close_up => expect is_on(tab, "Close-up") != was_close_up
         :restart => expect tab.is_enabled("Siren") and shown_district(tab) == district
@@ -819,11 +821,10 @@ test "steering does nothing while the help is open" {
   expect shown_heading(tab) == ["Ahead"]
 }
 
-test "steering by a key, a second finger or the mouse doesn't drop a haul" {
-  set_time_limit(5m)
-  tab = open_game(1300, 840)
+// Begins a haul to the right from the middle of the field, and meanwhile works one control.
+fn use_while_hauling(tab: BrowserTab, button: Str, key: Str) {
   (x, y) = pixel_of(tab, vec2(64, 36))
-  (hauls_by, steers_by) = each(("finger", "key"), ("finger", "finger"), ("space", "mouse"))
+  (hauls_by, uses_by) = each(("finger", "key"), ("finger", "finger"), ("space", "mouse"))
   if hauls_by == "finger" {
     tab.finger_down(css("canvas"), x, y)
     wait(200ms)
@@ -834,19 +835,26 @@ test "steering by a key, a second finger or the mouse doesn't drop a haul" {
     tab.key_down("right")
   }
 
-  match steers_by {
-    "key" => tab.press("e")
+  match uses_by {
+    "key" => tab.press(key)
     "finger" => {
-      tab.finger_down("Right", 10, 10, finger: 2)
+      tab.finger_down(button, 10, 10, finger: 2)
       tab.finger_up(finger: 2)
     }
-    else => tab.click("Right")
+    else => tab.click(button)
   }
 
   // A hand that had let go would have jumped ahead or stopped. This one has gone 12 cells.
   wait(900ms)
   draw_frame(tab)
-  expect shown_heading(tab) == ["Right"] and has_ring_at(tab, x + 120, y)
+  expect has_ring_at(tab, x + 120, y)
+}
+
+test "steering by a key, a second finger or the mouse doesn't drop a haul" {
+  set_time_limit(5m)
+  tab = open_game(1300, 840)
+  use_while_hauling(tab, "Right", "e")
+  expect shown_heading(tab) == ["Right"]
 }
 
 test "heading right, the lamps are below on a wide screen, and to the right on a tall one" {
@@ -882,4 +890,116 @@ test "backed up to the edge, the lamps are amber, and the advice is to steer" {
   expect score(tab)[0] == "105" and advice(tab) == "There’s no way through here. Steer another way."
   expect [34, 35, 36, 37].all(y => is_amber(color_of(tab, Spot { x: -1, y }.center())))
   expect is_red(color_of(tab, vec2(3, 36)))
+}
+
+// ## The horn
+
+// How much of its button is filled, in percent.
+fn horn_charge(tab: BrowserTab) -> Int {
+  style = tab.attribute("Horn", "style") else ""
+  (style.cut(':').1 else "").cut('%').0.trim().to_int() else panic("the button shows no charge")
+}
+
+test "H starts the clock, does nothing while the horn recharges, and keeps the autopilot off" {
+  set_time_limit(4m)
+  tab = open_game()
+  expect tab.is_enabled("Horn") and horn_charge(tab) == 100
+  tab.press("h")
+  wait(1s)
+  expect tab.is_disabled("Horn") and horn_charge(tab) == 50 and tab.is_enabled("Siren")
+
+  tab.press("h")
+  wait(900ms)
+  expect tab.is_disabled("Horn") and horn_charge(tab) == 95 and score(tab)[1] == "0:01"
+  for _ in 0..11 {
+    wait(100ms)
+    expect tab.is_enabled("Horn")
+  }
+
+  tab.press("h")
+  wait(100ms)
+  expect tab.is_disabled("Horn") and horn_charge(tab) == 5
+  wait(12s)
+  expect not is_on(tab, "Autopilot") and score(tab)[1] == "0:15"
+
+  tab.press("h")
+  tab.press("r")
+  wait(100ms)
+  expect tab.is_enabled("Horn") and score(tab)[1] == "0:00"
+}
+
+test "the horn sounds by a key, a second finger or the mouse, and doesn't drop a haul" {
+  set_time_limit(5m)
+  tab = open_game(1300, 840)
+  tab.press("q")
+  use_while_hauling(tab, "Horn", "h")
+  expect tab.is_disabled("Horn") and shown_heading(tab) == ["Left"]
+}
+
+test "one press of the Horn button is one blast, and one that came too soon is none" {
+  set_time_limit(4m)
+  tab = open_game()
+  tab.point_at("Horn", 10, 10)
+  if each(false, true) { tab.press("h") }
+  wait(500ms)
+  tab.pointer_down()
+  wait(100ms)
+  expect tab.is_disabled("Horn")
+  wait(3s)
+  tab.pointer_up()
+  wait(100ms)
+  expect tab.is_enabled("Horn")
+}
+
+test "the Horn button keeps the focus as it recharges, and doesn't take it from the crowd" {
+  set_time_limit(4m)
+  tab = open_game()
+  tab.focus("Horn")
+  for key in ["enter", "space"] {
+    wait(2100ms)
+    tab.press(key)
+    wait(100ms)
+    expect tab.is_disabled("Horn")
+  }
+
+  tab_to_crowd(tab)
+  tab.point_at("Horn", 10, 10)
+  tab.pointer_down()
+  tab.pointer_up()
+  expect tab.is_focused(css("canvas"))
+}
+
+test "with the autopilot on, H sounds the horn, and the autopilot drives on" {
+  set_time_limit(4m)
+  tab = open_game()
+  tab.press("a")
+  wait(1s)
+  tab.press("h")
+  wait(200ms)
+  expect tab.is_disabled("Horn") and is_on(tab, "Autopilot")
+}
+
+test "H does nothing while the help is open, or when it closes" {
+  set_time_limit(4m)
+  tab = open_game()
+  tab.press("?")
+  tab.press("h")
+  wait(200ms)
+  tab.click("Back to the crowd")
+  wait(1500ms)
+  expect tab.is_enabled("Horn") and score(tab)[1] == "0:00"
+}
+
+test "on a phone, every button is in view, and covers none of the field or another control" {
+  set_time_limit(4m)
+  (width, height) = each((390, 800), (320, 640), (667, 375))
+  tab = open_game(width, height)
+  (canvas, boxes) = (tab.bounding_box(css("canvas")), tab.bounding_boxes(css("select, button")))
+  expect boxes.size == 11 and tab.is_visible("Horn")
+  for k, box in boxes {
+    expect box.x >= 0 and box.x + box.width <= F64(width) and box.width >= 32
+    expect box.y >= 0 and box.y + box.height <= F64(height)
+    expect box.y + box.height <= canvas.y or box.y >= canvas.y + canvas.height
+    expect boxes[..k].all(it => it.x + it.width <= box.x or it.y + it.height <= box.y)
+  }
 }

@@ -25,6 +25,8 @@ pub data Status {
   gaps: Int,
   siren_percent: Int,
   can_sound_siren: Bool,
+  horn_percent: Int,
+  can_sound_horn: Bool,
   is_on_autopilot: Bool,
   was_helped: Bool,
   advice: Advice,
@@ -49,6 +51,8 @@ pub fn Status.of(game: Game) -> Status {
     gaps: crowd.field.count(:gap),
     siren_percent: (round.siren.charge() * 100).to_int_clamped(0, 100),
     can_sound_siren: round.can_sound_siren(),
+    horn_percent: (round.horn.charge() * 100).to_int_clamped(0, 100),
+    can_sound_horn: round.can_sound_horn(),
     is_on_autopilot: game.is_on_autopilot(),
     was_helped: game.was_helped,
     advice: advice_for(game),
