@@ -546,13 +546,14 @@ test "the help gives this district's limit, and the clock waits while it's open"
   expect score(tab)[1] == "0:02"
 }
 
-test "on a phone, the help has the key to the colors, and explains steering" {
+test "on a phone, the help has the key to the colors, and explains steering and the horn" {
   set_time_limit(4m)
   tab = open_game(370, 800)
   tab.click("How it works")
   expect tab.is_visible(css("dialog .ramp")) and tab.has_text(css("dialog"), "just moved")
   expect 0 < tab.bounding_box(css("dialog .ramp")).y < 700
   expect tab.has_text(css("dialog"), "Steer ahead, left, right or back")
+  expect tab.has_text(css("dialog"), "The horn (H) shoos tiles off the lamps")
   expect not tab.overflows_horizontally(css("dialog"))
 }
 
@@ -926,6 +927,25 @@ test "H starts the clock, does nothing while the horn recharges, and keeps the a
   tab.press("r")
   wait(100ms)
   expect tab.is_enabled("Horn") and score(tab)[1] == "0:00"
+}
+
+test "the horn flashes briefly along the leading side, and no other" {
+  set_time_limit(5m)
+  tab = open_game(1300, 840)
+
+  // These points are between the lamps, which are drawn over the flash.
+  nose_side: List<Vec2> = List.filled_by(3, k => vec2(13.5, 35 + F32(k)))
+  right_side: List<Vec2> = List.filled_by(8, k => vec2(5 + F32(k), 38.5))
+  for (key, lit) in [("w", nose_side), ("e", right_side)] {
+    tab.press(key)
+    tab.press("h")
+    draw_frame(tab)
+    expect (nose_side + right_side).filter(at => is_white(color_of(tab, at))) == lit
+    wait(400ms)
+    draw_frame(tab)
+    expect not lit.any(at => is_white(color_of(tab, at)))
+    wait(2s)
+  }
 }
 
 test "the horn sounds by a key, a second finger or the mouse, and doesn't drop a haul" {

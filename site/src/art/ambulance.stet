@@ -1,4 +1,5 @@
-// The ambulance from above, the light that it throws, and the lamps on its leading side.
+// The ambulance from above, the light that it throws, and the lamps and the horn's flash on its
+// leading side.
 import shading { Quad, Rgb, Rgba, Vec2, direction, exp, gray, rgb, saturate, sin, smoothstep, vec2 }
 import ../field { Cell, Field, ambulance_breadth, ambulance_length }
 import ../lens { Lens }
@@ -94,4 +95,27 @@ pub fn Marker.color_at(self, point: Vec2, lens: Lens) -> Rgba {
 
   lamp = if @cell == :gap { rgb(0.05, 2.2, 0.5) } else { rgb(2, 0.03, 0.03) }
   (lamp * lens.cover(at.length() - 0.27)).with_alpha(lens.cover(at.length() - 0.4))
+}
+
+const flash_seconds: F32 = 0.5
+
+// A bar of light along the side that led when the horn sounded. It goes with the ambulance, which
+// may move at once. `strength` fades from 1 to 0.
+pub data Flash { center: Vec2, half_size: Vec2, strength: F32 }
+
+pub fn Flash.of(round: Round) -> Flash {
+  out = round.horn.heading.vector()
+  Flash {
+    center: round.shown_center + out * (half_size + 0.5),
+    half_size: if out.y == 0 { vec2(0.5, half_size.y) } else { vec2(half_size.x, 0.5) },
+    strength: saturate(1 - F32(round.horn.age) / flash_seconds),
+  }
+}
+
+pub fn Flash.quad(self) -> Quad { Quad.rectangle(@center, @half_size * 2 + 4, 0) }
+
+// It's white, since the tiles that it shoos glow yellow.
+pub fn Flash.color_at(self, point: Vec2) -> Rgba {
+  glare = smoothstep(2, 0, box(point - @center, @half_size, 0.4)).powi(4)
+  gray(5).with_alpha(glare * @strength * @strength)
 }

@@ -5,7 +5,7 @@ import graphics { Frame, RenderPass }
 import shading { black, exp, rgb }
 import ../lens { Lens }
 import ../round { Round }
-import ./ambulance { Ambulance }
+import ./ambulance { Ambulance, Flash }
 import ./glow { Glow }
 import ./quads
 import ./rings
@@ -95,6 +95,9 @@ fn draw_road(edit pass: RenderPass, round: Round, lens: Lens) {
 fn draw_ambulance(edit pass: RenderPass, round: Round, lens: Lens) {
   vehicles = gpu.Buffer.of([Ambulance.of(round)])
   quads.draw(edit pass, vehicles, :alpha, it => it.quad(), (at, it) => it.color_at(at, lens))
+
+  flashes = gpu.Buffer.of([Flash.of(round)])
+  quads.draw(edit pass, flashes, :add, it => it.quad(), (at, it) => it.color_at(at))
 
   markers = gpu.Buffer.of(ambulance.markers(round.crowd.field))
   quads.draw(edit pass, markers, :alpha, it => it.quad(), (at, it) => it.color_at(at, lens))
