@@ -105,6 +105,7 @@ html, body { height: 100%; overflow: hidden; }
   .score { flex: 1 0 100%; justify-content: space-around; }
   .controls { flex: 1; min-width: 0; gap: 0; }
   .controls select { flex: 1; min-width: 0; }
+  .horn { margin-left: 0.25rem; }
   .game > footer { justify-content: center; text-align: center; }
   .advice, .census { flex-basis: 100%; max-width: none; }
   .steering button { width: 4rem; }

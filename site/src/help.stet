@@ -27,12 +27,12 @@ pub view Help(limit: Limit, children: view(), on.close) {
       "and not four. An amber cross is a wall or the edge."
     </p>
     <p>
-      "The horn (H) shoos tiles off the lamps. Each steps straight out, or sideways from an end "
-      "lamp, if there’s a gap there and room to hop into it. The horn recharges in two seconds."
-    </p>
-    <p>
       "Bring it exactly into its bay, from any side. “To go” is the fewest moves to there, and the "
       "dashed line shows one way."
+    </p>
+    <p>
+      "The horn (H) shoos tiles off the lamps. Each steps straight out, or sideways from an end "
+      "lamp, if there’s a gap there and room to hop into it. The horn recharges in two seconds."
     </p>
     <p>"With a keyboard, Tab to the crowd. The arrows point, and holding the space bar presses."</p>
     children()
