@@ -112,10 +112,10 @@ pub fn Flash.of(round: Round) -> Flash {
   }
 }
 
-pub fn Flash.quad(self) -> Quad { Quad.rectangle(@center, @half_size * 2 + 4, 0) }
+pub fn Flash.quad(self) -> Quad { Quad.rectangle(@center, @half_size * 2 + 2, 0) }
 
 // It's white, since the tiles that it shoos glow yellow.
 pub fn Flash.color_at(self, point: Vec2) -> Rgba {
-  glare = smoothstep(2, 0, box(point - @center, @half_size, 0.4)).powi(4)
+  glare = smoothstep(1, 0, box(point - @center, @half_size, 0.4)).powi(4)
   gray(5).with_alpha(glare * @strength * @strength)
 }
