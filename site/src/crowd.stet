@@ -129,6 +129,11 @@ pub fn Crowd.shoo(edit self) {
     (old @field).is_lamp(from) and not (old @field).is_lamp(from.toward(heading))
   }
 
+  // Every lamp's tile is asked to hop straight out, which the field refuses only by its rules.
+  claim every spot: Spot {
+    if (old @field).is_lamp(spot) { was_asked_to_hop(spot, old @field.heading) }
+  }
+
   // It never puts anything in the ambulance's way, or disturbs a tile that wasn't.
   claim every spot: Spot {
     if (old @field).is_lamp(spot) {
@@ -143,9 +148,15 @@ pub fn Crowd.shoo(edit self) {
   (lamps, out) = (@field.leading_side(), @field.heading)
   (lower, higher) = out.sideways()
   for k, lamp in lamps {
+    invariant every j in 0..k { was_asked_to_hop(lamps[j], out) }
+
     if @hop(lamp, out) { continue }
     if k == 0 { _ = @hop(lamp, lower) } else if k == lamps.size - 1 { _ = @hop(lamp, higher) }
   }
+}
+
+spec fn was_asked_to_hop(spot: Spot, way: Heading) -> Bool {
+  any Field.hop(_, from, heading) returned _ { from == spot and heading == way }
 }
 
 pub fn Crowd.steer(edit self, heading: Heading) { @field.steer(heading) }

@@ -80,8 +80,13 @@ pub fn Game.obey(edit self, order: Order) {
       and (@round.crowd.field.heading == heading or old @round.has_arrived())
   }
 
-  // The horn sounds for no other order.
+  // The horn sounds for no other order, and doesn't steer, drop a haul or use up the siren.
   claim (Round.sound_horn called) == (order is :sound_horn)
+  claim if order is :sound_horn {
+    identical(@round.hand, old @round.hand)
+      and identical(@round.siren, old @round.siren)
+      and @round.crowd.field.heading == old @round.crowd.field.heading
+  }
 
   @unattended = none
   match order {
