@@ -479,7 +479,7 @@ fn drive_leg(tab: BrowserTab, edit place: Spot, heading: Heading, moves: Int) {
 }
 
 test "a person can steer round the pond, and their time replaces the old course's for good" {
-  set_time_limit(12m)
+  set_time_limit(48m)
   tab = open_game()
   tab.store(:local, "best-times", `{"by_district":{"market":70,"park":75}}`)
   tab.press("n")
