@@ -28,25 +28,35 @@ It's written in Stet, and needs a browser that has WebGPU.
 
 The brief leaves the limit open. Here a tile's neighbors are the eight cells around it, and walls, the edge and the ambulance count as much as tiles do. The limit is 6 or 5, by district.
 
-| Proved | Where the proof stops |
+The proofs are about the game behind the page. Three things are **only tested**, for every rule below:
+- **The controls:** that each key, button and finger gives the game the right order, and that none steers or sounds the horn in the help.
+- **What you see:** that the page prints and draws what the game gives it.
+- **The pace:** that the game runs at all, and that one of its seconds lasts a real second. It moves in steps, 60 to a second.
+
+| Proved | Only tested |
 |-|-|
-| The numbers of tiles and gaps never change during a round, whatever the player does. | The numbers that a district starts with, and the function that counts them, are only tested. |
-| During a round, the cells change only by hops and advances, even under the pointer, the siren, the horn or the autopilot. In a hop, one tile moves into the gap beside it, and is within the limit where it starts and where it lands. In an advance, the ambulance moves one cell by its heading, into cells that were all empty. | A crowd that never moved would keep this rule. That hops and advances are ever tried is only tested. |
-| No tile hops into a lone gap, nobody is run over, and no wall moves. The ambulance is always one whole block. | That the walls stand where the scenery is drawn is only tested. |
-| A hop that's tried and is within the limit is never refused, and the tile is then free to hop straight back. When the ambulance is asked to advance, it does so if every cell of its leading side is empty and it isn't in its bay. | Which hops are tried, and when the ambulance is asked, are only tested. |
-| A round begins heading ahead. An order to steer sets the heading, unless the ambulance has arrived, and leaves the hand and the clock's time as they were. While the autopilot is off, the game's steps never change the heading. | Which key or button gives which heading, the buttons' arrows and order, and that the page neither steers in the help nor lets go of a haul, are only tested. |
-| The horn moves only tiles that stood on lamps, each by one cell, and never onto another lamp. It asks every such tile to hop straight out. It doesn't move or steer the ambulance, or change the hand or the siren. | The order of the turns, and which tiles go sideways, are only tested, against a slow model. |
-| Within a round, the horn never sounds twice in under two seconds of the game's steps. It never sounds after arrival, and sounding it starts the clock. A round begins with it ready, until arrival an order sounds it whenever it's ready, and the autopilot never does. | That the page gives that order for H and the button, gives none in the help, and shows the charge and the flash, is only tested. |
-| The page is given the true fewest moves to the bay: some way round the walls takes that many, and none takes fewer. It's 0 only in the bay. The way that's found for the dashed line is such a way. | Printing the number and drawing the line are only tested. So is there being a way from every place in each district, without which the page would panic. |
-| A round's tiles obey its district's limit, which is 5 or 6. The page is given that district, and that field's numbers of tiles and gaps. | Printing them is only tested, for every district, in the footer and the help. |
-| A tile that hops is marked with the time, and one that hasn't moved keeps its mark. Until the ambulance arrives it has a lamp for each cell of its leading side, and each is set to what's in that cell. | That time passes, where the lamps are drawn, and turning marks and lamps into colors are only tested. |
-| Once the game has been given a press or an order, the autopilot never starts by itself. A press always stops it, as steering does before arrival, and a new press grabs where it lands. The game leaves a round by itself only if it's finished and the autopilot is on. | The ten seconds, and how the page passes on presses and keys, are only tested. |
-| A round that the autopilot has steered counts as helped, until another begins from the start with nothing on the clock. A person's own driving or orders never make it so. Only a finished round that wasn't helped can be entered as a best time. Entering one keeps the faster time, and leaves the other districts alone. Only Night Market and Cooling Glass keep their times under the names that they had before steering. | That the clock's time is the one that's entered, saved and shown is only tested. |
-| Each step of a round from the ambulance's first move, or the first horn, to its arrival is added to the clock, even if it goes back to the start, and none after that is. | That a press or the siren starts the clock sooner, that nothing else does, and that the page takes 60 steps a second, are only tested. |
+| The numbers of tiles and gaps never change during a round, whatever you do. | Counting them, and how many a district starts with. |
+| A tile moves only by hopping into the gap beside it. It's within its district's limit, 5 or 6, at both ends, even under the pointer, the siren, the horn or the autopilot. | |
+| A hop that's tried within the limit is never refused, and the tile is then free to hop straight back. | Which hops are tried, and that any are. |
+| The ambulance moves one cell at a time, by its heading, and only into cells that were all empty. Until it arrives, a move that's tried into empty cells is never refused. | When it tries to move. |
+| No tile hops into a lone gap, nobody is run over, and no wall moves. The ambulance is always one whole block. | That the walls stand where the scenery is drawn. |
+| A round begins heading ahead. Until arrival, steering sets the heading, and doesn't drop a haul or change the time. With the autopilot off, the heading never changes by itself. | |
+| The horn shoos only tiles that stood on lamps, each by one cell, and never onto another lamp. Every tile on a lamp tries to hop straight out. | The order of their turns, which go sideways, and that sounding the horn stirs no other tile. |
+| The horn doesn't move or steer the ambulance, drop a haul or use up the siren. The autopilot never sounds it. | |
+| The horn is ready when a round begins, and then never sounds twice in under two of the game's seconds. It sounds whenever it's ready and you ask, but never after arrival. | |
+| **To go** is the true fewest moves round the walls to the bay, and is 0 only in the bay. The way that's found for the dashed line takes just that many. | That there's a way from every place in each district. Without one, the page would panic. |
+| The limit and the numbers of tiles and gaps that the page is given are those of the round that you're playing. | |
+| Until arrival, there's a lamp for each cell of the leading side, and each is set to what's in that cell. | |
+| A tile that hops is marked with the time, which gives it its color. One that hasn't moved keeps its mark. | |
+| Once you've pressed on the crowd or given an order, such as to steer or start over, the autopilot never starts by itself. A press always stops it, as steering does before arrival. | The ten seconds that it waits. |
+| A new press grabs where it lands. | |
+| Only the autopilot moves on to another round by itself, and only from one that's finished. | The six seconds that it waits. |
+| Once the autopilot has driven, the round counts as helped until a new one begins. Your own driving never counts as help. | |
+| Only a finished round that wasn't helped can give a best time. Entering a time for a district keeps the faster one, and leaves the other districts alone. | That each such round is entered, with the clock's time and under its own district, and is saved. |
+| Of the best times from before there was steering, only Night Market's and Cooling Glass's still count. | That each district looks up its own time. |
+| The clock counts every step from the ambulance's first move, or the first horn, until it arrives, even if it goes back to the start. Then the clock stands. | That a press or the siren starts it sooner, and that nothing else does. |
 
-moves.stet defines a hop, an advance and a change of heading, apart from the code that makes them. A field has a history, which only proofs see, and each entry has to be one such move from the last. A round can only add to that history, so a new way to move a tile has to be proved lawful too.
-
-The proofs are about calls that return, and nothing proves that the page never panics. The few operations that the compiler can't prove safe, mostly sums that could overflow, are **checked at run time**. None of the rules above is left to such a check.
+Nothing proves that the page never panics, and a proof says nothing about a step that does. The few operations that the compiler can't prove safe, mostly sums that could overflow, are **checked at run time**. None of the rules above is left to such a check.
 
 These are also **only tested**:
 - That the hand and the siren steer gaps, where the siren closes, that it takes 20 seconds to recharge, and that part of the crowd stays frozen.
@@ -66,5 +76,7 @@ It's all in site/src. Read it in this order.
 | district, round, autopilot, game | The layouts, one crossing, and one round after another |
 | lens, art/ | The camera and the shaders, beginning at art/scene.stet |
 | session, status, records, app, help | The page |
+
+moves.stet defines a hop, an advance and a change of heading, apart from the code that makes them. A field has a history, which only proofs see, and each entry has to be one such move from the last. A round can only add to that history, so a new way to move a tile has to be proved lawful too.
 
 The page uses Stet's look, icons, dialog, tooltips and shortcuts. It leaves out extra/zoomable and extra/gestures, since they pan by dragging, and here a drag hauls gaps. The close-up follows the ambulance by itself.
