@@ -1023,3 +1023,59 @@ test "on a phone, every button is in view, and covers none of the field or anoth
     expect boxes[..k].all(it => it.x + it.width <= box.x or it.y + it.height <= box.y)
   }
 }
+
+// ## An autopilot that started by itself
+
+fn open_game_and_read_for_a_while() -> BrowserTab {
+  tab = open_game()
+  wait(11s)
+  expect is_on(tab, "Autopilot")
+  tab
+}
+
+test "R stops a self-started autopilot, and a crossing by hand then sets a best time" {
+  set_time_limit(10m)
+  tab = open_game_and_read_for_a_while()
+  tab.press("r")
+  wait(1s)
+  expect not is_on(tab, "Autopilot") and score(tab) == ["101", "0:00"]
+  wait(15s)
+  expect not is_on(tab, "Autopilot")
+
+  while nose(tab) < 114 { haul_round(tab) }
+  time = score(tab)[1]
+  expect tab.is_visible("That’s your best here.")
+  tab.reload()
+  wait(200ms)
+  expect score(tab) == ["101", "0:00", time]
+}
+
+test "N stops a self-started autopilot, and so does the button on its arrival card" {
+  set_time_limit(10m)
+  tab = open_game_and_read_for_a_while()
+  if each(true, false) {
+    tab.press("n")
+  } else {
+    while to_go(tab) > 0 { wait(500ms) }
+    tab.click("On to Festival Park")
+  }
+
+  wait(1s)
+  expect shown_district(tab) == :park
+  expect not is_on(tab, "Autopilot") and score(tab) == ["113", "0:00"]
+}
+
+test "a self-started autopilot goes on to the next district, where the list still stops it" {
+  set_time_limit(10m)
+  tab = open_game_and_read_for_a_while()
+  while shown_district(tab) != :park { wait(500ms) }
+  wait(2s)
+  expect is_on(tab, "Autopilot") and score(tab)[1] != "0:00"
+
+  tab.type("District", "Three Bridges")
+  wait(1s)
+  expect not is_on(tab, "Autopilot") and score(tab) == ["123", "0:00"]
+  tab.type("District", "Night Market")
+  wait(200ms)
+  expect score(tab) == ["101", "0:00"]
+}

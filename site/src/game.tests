@@ -159,3 +159,35 @@ test "the autopilot never sounds the horn, and drives on when a person does" {
   game.hold(none, 1)
   expect game.is_on_autopilot() and not game.round.can_sound_horn()
 }
+
+// ## An autopilot that started by itself
+
+fn left_alone() -> Game {
+  var game = Game()
+  game.hold(none, 11)
+  expect game.is_on_autopilot() and game.was_helped
+  game
+}
+
+test "a round that the player begins stops a self-started autopilot, and isn't helped" {
+  var game = left_alone()
+  game.obey(:begin(:market))
+  game.hold(none, 15)
+  expect not game.is_on_autopilot() and not game.was_helped and game.round.clock == 0
+}
+
+test "an autopilot that the player switched on drives the new round, even if it once started itself" {
+  (start, presses) = each((Game(), 1), (left_alone(), 2))
+  var game = copy start
+  for _ in 0..presses { game.obey(:toggle_autopilot) }
+  game.obey(:begin(:market))
+  game.hold(none, 1)
+  expect game.is_on_autopilot() and game.was_helped
+}
+
+test "a round that's only taken over from a self-started autopilot still counts as helped" {
+  var game = left_alone()
+  game.obey(:press)
+  game.hold(press, 1)
+  expect not game.is_on_autopilot() and game.was_helped
+}
