@@ -24,14 +24,22 @@ pub type Order =
   | press
 
 // `unattended` is the seconds since the page opened, until the first press or order. `was_helped`
-// says whether the autopilot has driven any of this round.
+// says whether the autopilot has driven any of this round. `has_asked_for_help` says whether the
+// player has ever switched the autopilot on, and `has_chosen_round` whether they've ever begun a
+// round.
 pub type Game {
   pub readonly round: Round,
   pub readonly was_helped: Bool = false,
   rounds_begun: Int = 1,
   autopilot: Autopilot? = none,
   unattended: F32? = 0,
+  has_asked_for_help: Bool = false,
+  has_chosen_round: ProofOnly<Bool> = proof_only(false),
 }
+  // Once the player has begun a round, they get no help that they didn't ask for.
+  claim if @has_chosen_round and not @has_asked_for_help {
+    not @was_helped and @autopilot is none and @unattended is none
+  }
   // Until another round begins, the rules hold for the autopilot as they do for a person.
   claim every method {
     @rounds_begun > old @rounds_begun or @round.follows(old @round)
@@ -63,6 +71,10 @@ pub fn Game.obey(edit self, order: Order) {
       and @was_helped == old @was_helped
   }
 
+  claim @has_chosen_round == (old @has_chosen_round or order is :begin(_))
+  claim @has_asked_for_help
+    == (old @has_asked_for_help or (order is :toggle_autopilot and not old @is_on_autopilot()))
+
   claim @unattended is none
   claim @is_on_autopilot() == match order {
     :toggle_autopilot => not old @is_on_autopilot()
@@ -90,11 +102,14 @@ pub fn Game.obey(edit self, order: Order) {
 
   @unattended = none
   match order {
-    :begin(district) => @begin(district)
+    :begin(district) => {
+      @begin(district)
+      @has_chosen_round = proof_only(true)
+    }
     :steer(heading) => @take_wheel(heading)
     :sound_siren => @round.sound_siren()
     :sound_horn => @round.sound_horn()
-    :toggle_autopilot => if @is_on_autopilot() { @autopilot = none } else { @engage_autopilot() }
+    :toggle_autopilot => if @is_on_autopilot() { @autopilot = none } else { @switch_on() }
     :press => @take_over()
   }
 }
@@ -117,7 +132,14 @@ fn Game.begin(edit self, district: District) {
   if @is_on_autopilot() { @engage_autopilot() }
 }
 
+fn Game.switch_on(edit self) {
+  @has_asked_for_help = true
+  @engage_autopilot()
+}
+
 fn Game.engage_autopilot(edit self) {
+  proved require @has_asked_for_help or not @has_chosen_round
+
   (@autopilot, @unattended) = (Autopilot(@round.crowd.field), none)
 }
 
@@ -129,6 +151,10 @@ pub fn Game.step(edit self, touch: Touch?, seconds: F32) {
   // It never takes the crowd from somebody who has pressed or given an order.
   claim if touch?.is_pressed == true { not @is_on_autopilot() and @unattended is none }
   claim if old @unattended is none and not old @is_on_autopilot() { not @is_on_autopilot() }
+
+  // What the autopilot does by itself never counts as the player's doing.
+  claim @has_asked_for_help == old @has_asked_for_help
+    and @has_chosen_round == old @has_chosen_round
 
   // Unless the person was already hauling, the hand is where they press.
   claim if touch is some(persons) and persons.is_pressed {
