@@ -15,6 +15,7 @@ An ambulance has to cross a crowd of tiles that's almost solid. A tile can hop i
 - The browser keeps one best time for each district, over all of its layouts, unless the autopilot helped. Times from when those three districts were straight aren't shown or compared.
 - The **autopilot** (A) plays with the same hand, steering and siren as you, from wherever the ambulance is. Pressing on the crowd or steering takes over from it. While it's on, it goes to the next district six seconds after it arrives.
 - The autopilot also starts by itself, once, ten seconds after the page opens. It doesn't if by then you've pressed on the crowd, steered, sounded the siren or the horn, started over, changed district or switched it on yourself. Pointing and zooming don't put it off, and the ten seconds wait while the help is open.
+- Beginning a round yourself, by Start over, N, "On to …" or the district list, switches off an autopilot that started by itself, however many districts it has crossed. The new round waits at 0:00, unhelped. An autopilot that you switched on stays on.
 - Z zooms in, R starts over, N goes to the next district, and ? pauses and explains.
 
 It's written in Stet, and needs a browser that has WebGPU.
@@ -52,6 +53,7 @@ The proofs are about the game behind the page. Three things are **only tested**,
 | A new press grabs where it lands. | |
 | Only the autopilot moves on to another round by itself, and only from one that's finished. | The six seconds that it waits. |
 | Once the autopilot has driven, the round counts as helped until a new one begins. Your own driving never counts as help. | |
+| Once you've begun a round yourself, the autopilot is off and no round counts as helped, unless you've switched it on during this visit. If you have, beginning a round leaves it on or off as it was. | |
 | Only a finished round that wasn't helped can give a best time. Entering a time for a district keeps the faster one, and leaves the other districts alone. | That each such round is entered, with the clock's time and under its own district, and is saved. |
 | Of the best times from before there was steering, only Night Market's and Cooling Glass's still count. | That each district looks up its own time. |
 | The clock counts every step from the ambulance's first move, or the first horn, until it arrives, even if it goes back to the start. Then the clock stands. | That a press or the siren starts it sooner, and that nothing else does. |

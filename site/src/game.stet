@@ -78,6 +78,7 @@ pub fn Game.obey(edit self, order: Order) {
   claim @unattended is none
   claim @is_on_autopilot() == match order {
     :toggle_autopilot => not old @is_on_autopilot()
+    :begin(_) => old @is_on_autopilot() and @has_asked_for_help
     :press => false
     :steer(_) => old @is_on_autopilot() and old @round.has_arrived()
     else => old @is_on_autopilot()
@@ -103,6 +104,7 @@ pub fn Game.obey(edit self, order: Order) {
   @unattended = none
   match order {
     :begin(district) => {
+      if not @has_asked_for_help { @autopilot = none }
       @begin(district)
       @has_chosen_round = proof_only(true)
     }
