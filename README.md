@@ -8,7 +8,7 @@ An ambulance has to cross a crowd of tiles that's almost solid. A tile can hop i
 - Under a limit of 5, a tile that's caught between the ambulance and a wall has too many neighbors ever to hop. So a straight drive can stall one cell short of a wall. The advice then says to steer, and the dashed line never asks for such a move.
 - The round ends when the ambulance stands exactly in its bay, from whichever side. **To go** is the fewest moves to there, going round walls and ignoring tiles, so it can rise. The dashed line shows one such way.
 - The **siren** (S) sweeps far pockets toward the side that led when it was sounded, once in 20 seconds.
-- The **horn** (H) shoos the tiles off the lamps, one after another from the lowest row or column. Each steps straight out from the ambulance. Failing that, one on an end lamp steps sideways, just past that end, and any other stays. These steps are hops, so a tile also stays if the limit forbids them, even with a gap beside it. A flash shows that the horn sounded, and it makes no noise.
+- The **horn** (H) shoos the tiles off the lamps, one after another from the lowest row or column. Each steps straight out from the ambulance. Failing that, one on an end lamp steps sideways, just past that end, and any other stays. These steps are hops, so a tile also stays if the limit forbids them, even with a gap beside it. So the horn can't use a lone gap, or free a tile that's wedged against a wall. A flash shows that the horn sounded, and it makes no noise.
 - The horn is ready when a round begins, and takes two seconds to recharge, even if nothing moved. It and the siren recharge separately. It doesn't drop a haul or take over from the autopilot, which never uses it. It does nothing while it's recharging, while the help is open or after arrival.
 - The clock starts at your first press, siren or horn, or when the ambulance first moves in any direction, if that's sooner. Pointing and steering don't start it, and going back to the start doesn't stop it.
 - There are five districts, with different walls, densities and limits. Festival Park, Three Bridges and The Colonnade can't be crossed in a straight line, but no shortest way needs more than 24 sidesteps.
@@ -25,8 +25,6 @@ It's written in Stet, and needs a browser that has WebGPU.
     stet test     # takes a few minutes, since the page's tests draw in software
 
 ## Its rules
-**A question for the owner:** should the horn be let off the limit? Its ticket has a tile step into any gap that's in the right place, but the brief says that every hop obeys the limit, so the horn does too. It therefore can't use a lone gap, or free a tile that's wedged against a wall.
-
 The brief leaves the limit open. Here a tile's neighbors are the eight cells around it, and walls, the edge and the ambulance count as much as tiles do. The limit is 6 or 5, by district.
 
 The proofs are about the game behind the page. Three things are **only tested**, for every rule below:
