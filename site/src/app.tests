@@ -595,6 +595,46 @@ test "a hand that trails after the pointer is tied to it by a line" {
   expect color_of(tab, vec2(60.5, 5.5)).g > 170 and color_of(tab, vec2(72.5, 5.5)).g < 170
 }
 
+test "a press grabs where it lands, whether or not it's dragged away before the next frame" {
+  set_time_limit(5m)
+  (is_finger, pause) = (each(false, true), each(0ms, 100ms))
+  tab = open_game(1300, 840)
+  ((x, y), (far_x, _)) = (pixel_of(tab, vec2(30, 36)), pixel_of(tab, vec2(60, 36)))
+  if is_finger {
+    tab.finger_down(css("canvas"), x, y)
+    wait(pause)
+    tab.finger_move(css("canvas"), far_x, y)
+  } else {
+    tab.point_at(css("canvas"), x, y)
+    tab.pointer_down()
+    wait(pause)
+    tab.point_at(css("canvas"), far_x, y)
+  }
+
+  // After a second the hand has gone 12 cells. Its line shows between the route's dashes.
+  wait(900ms)
+  draw_frame(tab)
+  expect has_ring_at(tab, x + 120, y)
+  expect color_of(tab, vec2(56.2, 36)).g > 170 and color_of(tab, vec2(62.2, 36)).g < 170
+}
+
+test "a quick press grabs where it lands when the picture is turned, and in a close-up" {
+  set_time_limit(5m)
+  tab = open_game(740, 1500)
+  if each(false, true) {
+    // This narrower window's close-up has ten pixels to a cell too.
+    tab.resize(311, 900)
+    tab.press("z")
+    wait(4s)
+  }
+
+  tab.finger_down(css("canvas"), 150, 350)
+  tab.finger_move(css("canvas"), 150, 50)
+  wait(900ms)
+  draw_frame(tab)
+  expect has_ring_at(tab, 150, 230)
+}
+
 test "after a district is chosen from the list, N goes to the one after it" {
   set_time_limit(4m)
   tab = open_game()
