@@ -1,9 +1,10 @@
 // One round after another, and whose hand is on the crowd.
+import shading { Vec2 }
 import ./autopilot { Autopilot }
 import ./crowd { Crowd }
 import ./district { District }
 import ./grid { Heading }
-import ./hand { Touch }
+import ./hand { Touch, approach, hauling_speed }
 import ./round { Round }
 
 // The autopilot starts by itself if nobody has pressed or given an order by this time, and it moves
@@ -14,14 +15,15 @@ const seconds_at_hospital: F32 = 6
 // The autopilot shows what the hand can do before it turns to the siren.
 const seconds_before_siren: F64 = 8
 
-// `press` comes at the start of each press on the crowd, which may be over before the next step.
+// `press` says where each press on the crowd lands, since it may have moved on or be over by the
+// next step.
 pub type Order =
   | begin(District)
   | steer(Heading)
   | sound_siren
   | sound_horn
   | toggle_autopilot
-  | press
+  | press(at: Vec2)
 
 // `unattended` is the seconds since the page opened, until the first press or order. `was_helped`
 // says whether the autopilot has driven any of this round. `has_asked_for_help` says whether the
@@ -79,13 +81,13 @@ pub fn Game.obey(edit self, order: Order) {
   claim @is_on_autopilot() == match order {
     :toggle_autopilot => not old @is_on_autopilot()
     :begin(_) => old @is_on_autopilot() and @has_asked_for_help
-    :press => false
+    :press(_) => false
     :steer(_) => old @is_on_autopilot() and old @round.has_arrived()
     else => old @is_on_autopilot()
   }
 
-  // A new press never inherits the last hold.
-  claim if order is :press { not @round.hand.is_closed }
+  // A haul begins where its press landed, whatever the hand held before.
+  claim if order is :press(landing) { @round.hand.is_closed and identical(@round.hand.at, landing) }
 
   // Steering sets the heading until the ambulance arrives, and never drops a haul.
   claim if order is :steer(heading) {
@@ -112,7 +114,7 @@ pub fn Game.obey(edit self, order: Order) {
     :sound_siren => @round.sound_siren()
     :sound_horn => @round.sound_horn()
     :toggle_autopilot => if @is_on_autopilot() { @autopilot = none } else { @switch_on() }
-    :press => @take_over()
+    :press(_) => @take_over()
   }
 }
 
@@ -158,10 +160,15 @@ pub fn Game.step(edit self, touch: Touch?, seconds: F32) {
   claim @has_asked_for_help == old @has_asked_for_help
     and @has_chosen_round == old @has_chosen_round
 
-  // Unless the person was already hauling, the hand is where they press.
+  // A person's haul goes on from where it was, and only trails after them. If they weren't hauling,
+  // the hand is where they press.
   claim if touch is some(persons) and persons.is_pressed {
-    identical(@round.hand.at, persons.at)
-      or (old @round.hand.is_closed and not old @is_on_autopilot())
+    @round.hand.is_closed
+      and if old @round.hand.is_closed and not old @is_on_autopilot() {
+        identical(@round.hand.at, approach(old @round.hand.at, persons.at, hauling_speed * seconds))
+      } else {
+        identical(@round.hand.at, persons.at)
+      }
   }
 
   // A person's heading stays as they set it, and their own driving never counts as help.

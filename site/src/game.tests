@@ -33,7 +33,7 @@ test "a press that takes over in the middle of a haul grabs where it lands" {
   var game = Game()
   game.obey(:toggle_autopilot)
   while not game.round.hand.is_closed { game.step(none, tick) }
-  game.obey(:press)
+  game.obey(:press(press.at))
   game.step(press, tick)
   expect game.round.hand.at == press.at
 }
@@ -43,7 +43,7 @@ test "after any order, the autopilot no longer starts by itself" {
     [:begin(:market)],
     [:sound_siren],
     [:sound_horn],
-    [:press],
+    [:press(press.at)],
     [:steer(:east)],
     [:toggle_autopilot, :toggle_autopilot],
   )
@@ -187,7 +187,7 @@ test "an autopilot that the player switched on drives the new round, even if it 
 
 test "a round that's only taken over from a self-started autopilot still counts as helped" {
   var game = left_alone()
-  game.obey(:press)
+  game.obey(:press(press.at))
   game.hold(press, 1)
   expect not game.is_on_autopilot() and game.was_helped
 }

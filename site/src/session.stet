@@ -23,14 +23,17 @@ pub var latest: Status? = none
 pub var is_close_up = false
 pub var is_turned = false
 pub var is_paused = false
-var orders: List<Order> = []
+var inputs: List<Input> = []
 var pointer: Pointer? = none
 var held_arrows = Set<Heading>()
 
 // `uv` runs from (0, 0) to (1, 1) across the canvas.
 data Pointer { id: Int, uv: Vec2, is_pressed: Bool }
 
-pub fn give(order: Order) { @orders.push(order) }
+// What has come since the last frame. A press needs the next one's lens to find it on the field.
+type Input = order(Order) | press(uv: Vec2)
+
+pub fn give(order: Order) { @inputs.push(:order(order)) }
 
 pub fn steer(heading: Heading) {
   if not @is_paused { give(:steer(heading)) }
@@ -46,7 +49,7 @@ pub fn toggle_close_up() { @is_close_up = not @is_close_up }
 
 // The other buttons open menus, after which their release is never reported.
 pub fn press(event: PointerEvent) {
-  if event.button == 0 and not is_second_pointer(event.id) { give(:press) }
+  if event.button == 0 and not is_second_pointer(event.id) { @inputs.push(:press(uv_of(event))) }
   follow(event, event.button == 0)
 }
 
@@ -60,8 +63,11 @@ pub fn lose_pointer(event: PointerEvent) {
 
 fn follow(event: PointerEvent, is_pressed: Bool) {
   if is_second_pointer(event.id) { return }
-  uv = vec2(F32(event.x / max(event.width, 1.0)), F32(event.y / max(event.height, 1.0)))
-  @pointer = Pointer { id: event.id, uv, is_pressed }
+  @pointer = Pointer { id: event.id, uv: uv_of(event), is_pressed }
+}
+
+fn uv_of(event: PointerEvent) -> Vec2 {
+  vec2(F32(event.x / max(event.width, 1.0)), F32(event.y / max(event.height, 1.0)))
 }
 
 fn is_second_pointer(id: Int) -> Bool {
@@ -84,9 +90,9 @@ pub fn press_key(event: KeyEvent) {
   if is_second_pointer(keyboard_id) { return }
 
   was_pressed = @pointer?.is_pressed == true
-  if is_button and not was_pressed { give(:press) }
-  if arrow is some(heading) { @held_arrows.add(heading) }
   uv = @pointer?.uv else vec2(0.5, 0.5)
+  if is_button and not was_pressed { @inputs.push(:press(uv)) }
+  if arrow is some(heading) { @held_arrows.add(heading) }
   @pointer = Pointer { id: keyboard_id, uv, is_pressed: was_pressed or is_button }
 }
 
@@ -142,7 +148,13 @@ pub fn play(canvas: HTMLCanvasElement) {
     pixels = vec2(F32(canvas.width), F32(canvas.height))
     lens = zoom.lens(pixels)
     @is_turned = lens.is_turned
-    for order in replace(edit @orders, []) { game.obey(order) }
+    for input in replace(edit @inputs, []) {
+      match input {
+        :order(order) => game.obey(order)
+        :press(uv) => game.obey(:press(lens.point_under(uv)))
+      }
+    }
+
     if @is_paused { unspent = 0.0 }
     while unspent >= step_seconds {
       follow_arrows(lens, F32(step_seconds))
