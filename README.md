@@ -1,7 +1,7 @@
 # Room to Get Through
 An ambulance has to cross a crowd of tiles that's almost solid. A tile can hop into a gap only if it has few enough neighbors before and after the hop, so a lone gap is frozen, and free space can travel only in rare pockets. Tiles are colored by when they last moved, and the pockets leave glowing channels among continents of ice.
 
-- **Point** to jiggle the crowd. **Press and drag** to haul a pocket, which gathers the lone gaps that it touches.
+- **Point** to jiggle the crowd. **Press and drag** to haul a pocket, which gathers the lone gaps that it touches. The hand closes where the press landed, and trails after the pointer.
 - With a keyboard, Tab to the crowd. The **arrows** point, and holding the **space bar** presses.
 - **Steer** with W (ahead), Q (left), E (right) and X (back), as the driver sees them, or with the four arrow buttons, which read ← ↑ ↓ → on every screen. The ambulance never turns. Each round begins with ahead, and a heading stays until it's changed. Steering doesn't drop a haul, and does nothing while the help is open or after arrival.
 - Lamps stand along the side that leads: four for ahead or back, and nine for left or right. Bring gaps to them until all are green, and the ambulance moves one cell. Those gaps come out on the opposite side, and can be hauled round again. At a wall or the edge, a lamp is an amber cross, and the ambulance waits.
@@ -48,7 +48,7 @@ The proofs are about the game behind the page. Three things are **only tested**,
 | Until arrival, there's a lamp for each cell of the leading side, and each is set to what's in that cell. | |
 | A tile that hops is marked with the time, which gives it its color. One that hasn't moved keeps its mark. | |
 | Once you've pressed on the crowd or given an order, such as to steer or start over, the autopilot never starts by itself. A press always stops it, as steering does before arrival. | The ten seconds that it waits. |
-| A new press grabs where it lands. | |
+| A new press grabs where it lands, however soon it moves on. While it's held, the hand only trails after it from there, unless you begin another round or switch the autopilot on. | Which cell is under the pointer, and that trailing goes 12 cells a second. |
 | Only the autopilot moves on to another round by itself, and only from one that's finished. | The six seconds that it waits. |
 | Once the autopilot has driven, the round counts as helped until a new one begins. Your own driving never counts as help. | |
 | Once you've begun a round yourself, the autopilot is off and no round counts as helped, unless you've switched it on during this visit. If you have, beginning a round leaves it on or off as it was. | |

@@ -114,13 +114,13 @@ pub fn Game.obey(edit self, order: Order) {
     :sound_siren => @round.sound_siren()
     :sound_horn => @round.sound_horn()
     :toggle_autopilot => if @is_on_autopilot() { @autopilot = none } else { @switch_on() }
-    :press(_) => @take_over()
+    :press(landing) => @take_over(landing)
   }
 }
 
-fn Game.take_over(edit self) {
+fn Game.take_over(edit self, landing: Vec2) {
   @autopilot = none
-  @round.press()
+  @round.press(landing)
 }
 
 fn Game.take_wheel(edit self, heading: Heading) {
@@ -180,7 +180,10 @@ pub fn Game.step(edit self, touch: Touch?, seconds: F32) {
 
   if touch?.is_pressed == true {
     @unattended = none
-    if @is_on_autopilot() { @take_over() }
+    if @is_on_autopilot() {
+      @autopilot = none
+      @round.let_go()
+    }
   }
 
   if edit @unattended is some(waited) { waited += seconds }

@@ -119,11 +119,13 @@ pub fn Round.steer(edit self, heading: Heading) {
   @crowd.steer(heading)
 }
 
-// The hand lets go of whatever it held, so that it closes again wherever this press is.
-pub fn Round.press(edit self) {
-  @hand.is_closed = false
+pub fn Round.press(edit self, landing: Vec2) {
+  @hand = Hand { ..@hand, at: landing, goal: landing, is_closed: true }
   @has_begun = true
 }
+
+// The hand drops whatever it held, so that it closes again wherever the next touch presses.
+pub fn Round.let_go(edit self) { @hand.is_closed = false }
 
 pub fn Round.step(edit self, touch: Touch?, seconds: F32) {
   // The whole drive is on the clock, and none of the stay at the hospital is.

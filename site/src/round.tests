@@ -94,7 +94,7 @@ test "the clock starts when the ambulance moves, even if nobody has pressed" {
 
 test "the clock keeps time, however long the round has gone on" {
   var round = Round(:glass, 1)
-  round.press()
+  round.press(vec2(70, 15))
   round.step(none, each(60, 3600, 86_400, 7 * 86_400, 365 * 86_400))
   before = round.clock
   round.hold(none, 1)
