@@ -1119,3 +1119,49 @@ test "a self-started autopilot goes on to the next district, where the list stil
   wait(200ms)
   expect score(tab) == ["101", "0:00"]
 }
+
+// ## The buttons that a haul may need
+
+test "the siren sounds by a key, a second finger or the mouse, and doesn't drop a haul" {
+  set_time_limit(5m)
+  tab = open_game(1300, 840)
+  use_while_hauling(tab, "Siren", "s")
+  expect tab.is_disabled("Siren")
+}
+
+// Unlike `click`, this doesn't refuse a button that's recharging.
+fn mouse_down_on(tab: BrowserTab, button: Str) {
+  tab.point_at(button, 10, 10)
+  tab.pointer_down()
+}
+
+test "a press on the Siren button that came too soon is none, and Enter then sounds it" {
+  set_time_limit(4m)
+  tab = open_game()
+  tab.press("s")
+  wait(19s)
+  mouse_down_on(tab, "Siren")
+  wait(2s)
+  tab.pointer_up()
+  wait(200ms)
+  expect tab.is_enabled("Siren")
+  tab.press_in("Siren", "enter")
+  wait(200ms)
+  expect tab.is_disabled("Siren")
+}
+
+test "a click on the Siren button while it recharges leaves the space bar's haul going" {
+  set_time_limit(4m)
+  tab = open_game(1300, 840)
+  (x, y) = pixel_of(tab, vec2(64, 36))
+  tab.press("s")
+  wait(200ms)
+  tab_to_crowd(tab)
+  tab.key_down("space")
+  tab.key_down("right")
+  mouse_down_on(tab, "Siren")
+  tab.pointer_up()
+  wait(900ms)
+  draw_frame(tab)
+  expect tab.is_disabled("Siren") and has_ring_at(tab, x + 120, y)
+}
