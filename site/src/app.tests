@@ -1165,3 +1165,14 @@ test "a click on the Siren button while it recharges leaves the space bar's haul
   draw_frame(tab)
   expect tab.is_disabled("Siren") and has_ring_at(tab, x + 120, y)
 }
+
+test "letting go of a steering button doesn't undo a later change of heading" {
+  set_time_limit(4m)
+  tab = open_game()
+  mouse_down_on(tab, "Left")
+  wait(200ms)
+  tab.press("w")
+  tab.pointer_up()
+  wait(200ms)
+  expect shown_heading(tab) == ["Ahead"]
+}
