@@ -1176,3 +1176,77 @@ test "letting go of a steering button doesn't undo a later change of heading" {
   wait(200ms)
   expect shown_heading(tab) == ["Ahead"]
 }
+
+const haul_buttons: List<Text> = ["Siren", "Horn", "Ahead", "Left", "Right", "Back"]
+
+type Presser = mouse | finger | enter | space
+
+fn push_down(tab: BrowserTab, button: Str, presser: Presser) {
+  match presser {
+    :mouse => mouse_down_on(tab, button)
+    :finger => tab.finger_down(button, 10, 10, finger: 2)
+    :enter | :space => {
+      tab.focus(button)
+      tab.key_down(presser.name)
+    }
+  }
+
+  wait(100ms)
+}
+
+fn let_up(tab: BrowserTab, presser: Presser) {
+  match presser {
+    :mouse => tab.pointer_up()
+    :finger => tab.finger_up(finger: 2)
+    :enter | :space => {
+      tab.key_repeat(presser.name)
+      tab.key_up(presser.name)
+    }
+  }
+
+  wait(100ms)
+}
+
+fn has_acted(tab: BrowserTab, button: Str) -> Bool { tab.is_disabled(button) or is_on(tab, button) }
+
+// Begins a round in which this button has something to do.
+fn start_over_for(tab: BrowserTab, button: Str) {
+  tab.press("r")
+  if button == "Ahead" { tab.press("q") }
+  wait(100ms)
+  expect not has_acted(tab, button)
+}
+
+test "a button that a haul may need acts as it's pressed, and not while it's held or let go" {
+  set_time_limit(8m)
+  (tab, presser) = (open_game(), each(Presser.mouse, :finger, :enter, :space))
+  for button in haul_buttons {
+    start_over_for(tab, button)
+    push_down(tab, button, presser)
+    expect has_acted(tab, button)
+    start_over_for(tab, button)
+    let_up(tab, presser)
+    expect not has_acted(tab, button)
+  }
+}
+
+test "a button that a haul may need works during one, and never ends it, even if it's not ready" {
+  set_time_limit(8m)
+  (hauler, presser) = each((Presser.finger, Presser.finger), (:space, :finger), (:space, :mouse))
+  tab = open_game()
+  tab_to_crowd(tab)
+  if hauler == :space { tab.key_down("space") } else { tab.finger_down(css("canvas"), 300, 100) }
+  for button in haul_buttons {
+    start_over_for(tab, button)
+    for _ in 0..2 {
+      push_down(tab, button, presser)
+      let_up(tab, presser)
+      expect has_acted(tab, button)
+    }
+
+    // The autopilot can't be switched on while the hand is pressed.
+    tab.press("a")
+    wait(100ms)
+    expect not is_on(tab, "Autopilot")
+  }
+}

@@ -95,6 +95,9 @@ pub fn Game.obey(edit self, order: Order) {
       and (@round.crowd.field.heading == heading or old @round.has_arrived())
   }
 
+  // The siren never drops a haul either.
+  claim if order is :sound_siren { identical(@round.hand, old @round.hand) }
+
   // The horn sounds for no other order, and doesn't steer, drop a haul or use up the siren.
   claim (Round.sound_horn called) == (order is :sound_horn)
   claim if order is :sound_horn {
