@@ -7,9 +7,10 @@ An ambulance has to cross a crowd of tiles that's almost solid. A tile can hop i
 - Lamps stand along the side that leads: four for ahead or back, and nine for left or right. Bring gaps to them until all are green, and the ambulance moves one cell. Those gaps come out on the opposite side, and can be hauled round again. At a wall or the edge, a lamp is an amber cross, and the ambulance waits.
 - Under a limit of 5, a tile that's caught between the ambulance and a wall has too many neighbors ever to hop. So a straight drive can stall one cell short of a wall. The advice then says to steer, and the dashed line never asks for such a move.
 - The round ends when the ambulance stands exactly in its bay, from whichever side. **To go** is the fewest moves to there, going round walls and ignoring tiles, so it can rise. The dashed line shows one such way.
-- The **siren** (S) sweeps far pockets toward the side that led when it was sounded, once in 20 seconds.
+- The **siren** (S) sweeps far pockets toward the side that led when it was sounded, once in 20 seconds. It doesn't drop a haul.
 - The **horn** (H) shoos the tiles off the lamps, one after another from the lowest row or column. Each steps straight out from the ambulance. Failing that, one on an end lamp steps sideways, just past that end, and any other stays. These steps are hops, so a tile also stays if the limit forbids them, even with a gap beside it. So the horn can't use a lone gap, or free a tile that's wedged against a wall. A flash shows that the horn sounded, and it makes no noise.
 - The horn is ready when a round begins, and takes two seconds to recharge, even if nothing moved. It and the siren recharge separately. It doesn't drop a haul or take over from the autopilot, which never uses it. It does nothing while it's recharging, while the help is open or after arrival.
+- The Siren, Horn and steering buttons act once, as soon as they're pressed, by the mouse, a second finger, Enter or the space bar, and a haul goes on. A press on Siren or Horn while it's recharging does nothing, then or when it's let go.
 - The clock starts at your first press, siren or horn, or when the ambulance first moves in any direction, if that's sooner. Pointing and steering don't start it, and going back to the start doesn't stop it.
 - There are five districts, with different walls, densities and limits. Festival Park, Three Bridges and The Colonnade can't be crossed in a straight line, but no shortest way needs more than 24 sidesteps.
 - The browser keeps one best time for each district, over all of its layouts, unless the autopilot helped. Times from when those three districts were straight aren't shown or compared.
@@ -42,6 +43,7 @@ The proofs are about the game behind the page. Three things are **only tested**,
 | A round begins heading ahead. Until arrival, steering sets the heading, and doesn't drop a haul or change the time. With the autopilot off, the heading never changes by itself. | |
 | The horn shoos only tiles that stood on lamps, each by one cell, and never onto another lamp. Every tile on a lamp tries to hop straight out. | The order of their turns, which go sideways, and that sounding the horn stirs no other tile. |
 | The horn doesn't move or steer the ambulance, drop a haul or use up the siren. The autopilot never sounds it. | |
+| Sounding the siren never drops a haul. | |
 | The horn is ready when a round begins, and then never sounds twice in under two of the game's seconds. It sounds whenever it's ready and you ask, but never after arrival. | |
 | **To go** is the true fewest moves round the walls to the bay, and is 0 only in the bay. The way that's found for the dashed line takes just that many. | That there's a way from every place in each district. Without one, the page would panic. |
 | The limit and the numbers of tiles and gaps that the page is given are those of the round that you're playing. | |

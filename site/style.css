@@ -56,7 +56,7 @@ html, body { height: 100%; overflow: hidden; }
 .controls [aria-pressed="true"] { color: var(--primary-text); }
 
 /* Each button fills from the left as it recharges. */
-.siren { background: linear-gradient(#2459d8, #2459d8) no-repeat #141b30; color: white; }
+.siren { background: linear-gradient(#2459d8, #2459d8) no-repeat #141b30; color: white; touch-action: none; }
 .horn { background: linear-gradient(#a85a08, #a85a08) no-repeat #141b30; color: white; touch-action: none; }
 
 .steering { display: flex; gap: 0.25rem; }

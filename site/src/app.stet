@@ -108,18 +108,30 @@ view Controls(now: Status) {
         <option value={district.name}>{district.title}</option>
       }
     </select>
-    <button
+    <SoundButton
       class="siren"
-      aria-label="Siren"
-      disabled={not now.can_sound_siren}
-      style.background-size="{now.siren_percent}% 100%"
+      label="Siren"
+      disabled={now.cells_to_go == 0}
+      is_ready={now.can_sound_siren}
+      percent={now.siren_percent}
       data-tip="Sweep pockets toward the lamps"
       data-tip-keys="S"
-      on.click={use(:siren)}
+      on.use={use(:siren)}
     >
-      <Icon name={icons.siren}/><span class="word">"Siren"</span>
-    </button>
-    <HornButton now={now}/>
+      <Icon name={icons.siren}/>
+    </SoundButton>
+    <SoundButton
+      class="horn"
+      label="Horn"
+      disabled={now.cells_to_go == 0}
+      is_ready={now.can_sound_horn}
+      percent={now.horn_percent}
+      data-tip="Shoo tiles off the lamps"
+      data-tip-keys="H"
+      on.use={use(:horn)}
+    >
+      <Icon name={icons.megaphone}/>
+    </SoundButton>
     <button
       class="ghost"
       aria-label="Autopilot"
@@ -147,23 +159,41 @@ view Controls(now: Status) {
   </div>
 }
 
-// Like a steering button, it acts as soon as it's touched, and leaves the focus where it is. Only a
-// key's click counts, since a pointer's may come after the horn has recharged. While it recharges
-// it's only marked as disabled, since a button that really is can't keep or refuse the focus.
-view HornButton(now: Status) {
-  <button
-    class="horn"
-    aria-label="Horn"
-    disabled={now.cells_to_go == 0}
-    aria-disabled={not now.can_sound_horn}
-    style.background-size="{now.horn_percent}% 100%"
-    data-tip="Shoo tiles off the lamps"
-    data-tip-keys="H"
-    on.pointerdown={if event.button == 0 { use(:horn) }}
-    on.mousedown={event.prevent_default()}
-    on.click={if event.click_count == 0 { use(:horn) }}
+// While it recharges it's only marked as disabled, since a button that really is can't keep or
+// refuse the focus.
+view SoundButton(label: Str, is_ready: Bool, percent: Int, children: view(), on.use, ...button) {
+  <HaulButton
+    aria-label={label}
+    aria-disabled={not is_ready}
+    style.background-size="{percent}% 100%"
+    on.use={on.use()}
+    ...
   >
-    <Icon name={icons.megaphone}/><span class="word">"Horn"</span>
+    children()
+    <span class="word">{label}</span>
+  </HaulButton>
+}
+
+// A button that can be used during a haul. It acts once, as soon as it's pressed, since a click
+// comes late, and never for a second finger. It leaves the focus where it is, since the space bar's
+// haul would end if the crowd lost it.
+view HaulButton(children: view(), on.use, ...button) {
+  fn hear_key(event: KeyEvent) {
+    if event.key is not ("Enter" | " ") { return }
+    event.prevent_default()
+    if not event.repeat { on.use() }
+  }
+
+  <button
+    on.pointerdown={if event.button == 0 { on.use() }}
+    on.mousedown={event.prevent_default()}
+    on.keydown={hear_key(event)}
+    on.keyup={if event.key == " " { event.prevent_default() }}
+    // A screen reader may click it with neither a pointer nor a key.
+    on.click={if event.click_count == 0 { on.use() }}
+    ...
+  >
+    children()
   </button>
 }
 
@@ -190,15 +220,13 @@ view Steering(now: Status) {
   </div>
 }
 
-// It acts as soon as it's touched, since a browser gives no click for a second finger. It leaves
-// the focus where it is, since the space bar's haul would end if the crowd lost it.
 view SteeringButton(label: Str, heading: Heading, now: Status, ...button) {
-  <IconButton
-    label={label}
+  <HaulButton
+    class="ghost icon"
+    aria-label={label}
     aria-pressed={now.heading == heading}
-    on.pointerdown={if event.button == 0 { session.steer(heading) }}
-    on.mousedown={event.prevent_default()}
-    on.click={session.steer(heading)}
+    data-tip={label}
+    on.use={session.steer(heading)}
     ...
   >
     match lens.on_screen(heading, session.is_turned) {
@@ -207,7 +235,7 @@ view SteeringButton(label: Str, heading: Heading, now: Status, ...button) {
       :west => <Icon name={icons.arrow_left}/>
       :north => <Icon name={icons.arrow_up}/>
     }
-  </IconButton>
+  </HaulButton>
 }
 
 view IconButton(label: Str, children: view(), ...button) {
