@@ -1,5 +1,5 @@
 import shading { Vec2, vec2 }
-import test_tabs { BrowserTab, TestColor, css, open_blank_tab, open_tab, wait }
+import test_tabs { BoundingBox, BrowserTab, TestColor, css, open_blank_tab, open_tab, wait }
 import ./district { District }
 import ./field { ambulance_at }
 import ./grid { Heading, Spot, cell_count }
@@ -8,8 +8,9 @@ import ./round { Round }
 with test_tabs
 
 // Drawing in software is slow, so the tab has few frames, and draws only when a test will look.
-fn open_game(width: Int = 910, height: Int = 620) -> BrowserTab {
+fn open_game(width: Int = 910, height: Int = 620, has_touch_screen: Bool = false) -> BrowserTab {
   tab = open_blank_tab()
+  if has_touch_screen { tab.add_touch_screen() }
   tab.add_gpu()
   tab.resize(width, height)
   tab.set_frame_rate(10)
@@ -1248,5 +1249,71 @@ test "a button that a haul may need works during one, and never ends it, even if
     tab.press("a")
     wait(100ms)
     expect not is_on(tab, "Autopilot")
+  }
+}
+
+// ## Small windows
+
+// Gives every district a best time of 11:10, or none.
+fn set_best_times(tab: BrowserTab, has_best: Bool) {
+  times =
+    `{"by_district":{"market":670,"park-2":670,"bridges-2":670,"colonnade-2":670,"glass":670}}`
+  tab.store(:local, "best-times", if has_best { times } else { none })
+  wait(100ms)
+  expect score(tab)[2..] == if has_best { ["11:10"] } else { [] }
+}
+
+fn resize_window(tab: BrowserTab, width: Int, height: Int) -> BoundingBox {
+  tab.resize(width, height)
+  wait(100ms)
+  BoundingBox { x: 0, y: 0, width: F64(width), height: F64(height) }
+}
+
+fn is_within(box: BoundingBox, outer: BoundingBox) -> Bool {
+  outer.x <= box.x
+    and box.x + box.width <= outer.x + outer.width
+    and outer.y <= box.y
+    and box.y + box.height <= outer.y + outer.height
+}
+
+// With room to spare, the list is just as wide as its names need.
+fn width_of_names(tab: BrowserTab) -> F64 {
+  _ = resize_window(tab, 1300, 840)
+  tab.bounding_box("District").width
+}
+
+// The score's figures, the district list and the ten buttons that are always there.
+fn score_and_controls(tab: BrowserTab) -> List<BoundingBox> {
+  tab.bounding_boxes(css(".score div, select, header button, footer button"))
+}
+
+fn expect_controls_fit(tab: BrowserTab, window: BoundingBox, has_touch_screen: Bool, names: F64) {
+  expect tab.bounding_box("District").width >= names
+
+  (canvas, boxes) = (tab.bounding_box(css("canvas")), score_and_controls(tab))
+  for k, box in boxes {
+    expect is_within(box, window) and not box.overlaps(canvas)
+    expect not boxes[..k].any(other => other.overlaps(box))
+  }
+
+  buttons = tab.bounding_boxes(css("header button, footer button"))
+  (width, height) = if has_touch_screen { (43.4, 44.0) } else { (32.0, 32.0) }
+  expect buttons.size == 10 and buttons.all(it => it.width >= width and it.height >= height)
+  if window.width <= 600 { expect buttons[6..].all(steering => steering.width >= 64) }
+}
+
+test "on a phone, each district's whole name can be read, and every control fits" {
+  set_time_limit(8m)
+  tab = open_game(has_touch_screen: true)
+  for district in District.all {
+    tab.type("District", district.title)
+    names = width_of_names(tab)
+    expect shown_district(tab) == district
+    for has_best in [false, true] {
+      set_best_times(tab, has_best)
+      for (width, height) in [(390, 664), (360, 640), (320, 568), (320, 454), (568, 320)] {
+        expect_controls_fit(tab, resize_window(tab, width, height), true, names)
+      }
+    }
   }
 }
