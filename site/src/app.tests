@@ -1,3 +1,4 @@
+import random
 import shading { Vec2, vec2 }
 import test_tabs { BoundingBox, BrowserTab, TestColor, css, open_blank_tab, open_tab, wait }
 import ./district { District }
@@ -1314,6 +1315,42 @@ test "on a phone, each district's whole name can be read, and every control fits
       for (width, height) in [(390, 664), (360, 640), (320, 568), (320, 454), (568, 320)] {
         expect_controls_fit(tab, resize_window(tab, width, height), true, names)
       }
+    }
+  }
+}
+
+// Windows within README.md's limits: the lowest one on each side of every width at which the layout
+// changes, and others at random, most of them small.
+fn supported_windows() -> List<(Int, Int)> {
+  var windows = List<(Int, Int)>(), rng = random.new(1)
+  for width in [320, 480, 481, 567, 568, 600, 601, 900, 901, 1150, 1151] {
+    windows.push((width, least_height(width)))
+  }
+
+  for spread in [100, 400, 1200] {
+    for _ in 0..15 {
+      width = 320 + rng.below(spread)
+      windows.push((width, least_height(width) + rng.below(max(spread, 300))))
+    }
+  }
+
+  windows
+}
+
+fn least_height(width: Int) -> Int {
+  if width < 568 { 454 } else { 320 }
+}
+
+test "in any supported window, the district's name and every control are in view and uncovered" {
+  set_time_limit(8m)
+  has_touch_screen = each(true, false)
+  tab = open_game(has_touch_screen: has_touch_screen)
+  tab.type("District", "The Colonnade")
+  names = width_of_names(tab)
+  for has_best in [false, true] {
+    set_best_times(tab, has_best)
+    for (width, height) in supported_windows() {
+      expect_controls_fit(tab, resize_window(tab, width, height), has_touch_screen, names)
     }
   }
 }
