@@ -51,7 +51,8 @@ html, body { height: 100%; overflow: hidden; }
 .score dt { font-size: 0.8125rem; font-weight: normal; color: var(--muted-foreground); }
 .score dd { min-width: 3ch; margin: 0; font-size: 1.125rem; font-weight: 600; font-variant-numeric: tabular-nums; }
 
-.controls { display: flex; align-items: center; gap: 0.25rem; margin-left: auto; }
+.controls, .buttons { display: flex; align-items: center; gap: 0.25rem; }
+.controls { margin-left: auto; }
 .controls select { width: auto; margin-right: 0.5rem; }
 .controls [aria-pressed="true"] { color: var(--primary-text); }
 
@@ -103,10 +104,23 @@ html, body { height: 100%; overflow: hidden; }
 
 @media (max-width: 600px) {
   .score { flex: 1 0 100%; justify-content: space-around; }
-  .controls { flex: 1; min-width: 0; gap: 0; }
-  .controls select { flex: 1; min-width: 0; }
+  .controls, .buttons { gap: 0; }
+  .controls, .controls select { flex: 1 0 auto; }
   .horn { margin-left: 0.25rem; }
   .game > footer { justify-content: center; text-align: center; }
   .advice, .census { flex-basis: 100%; max-width: none; }
   .steering button { width: 4rem; }
+}
+
+/* The list doesn't fit beside the buttons, so it goes beside the score, which makes room for it. */
+@media (max-width: 480px) {
+  .game > header { column-gap: 0.5rem; }
+  .score { flex: 1 0 auto; gap: 0.375rem; }
+  .score div { flex-direction: column; align-items: center; gap: 0; }
+  .score dt, .score dd { line-height: 1.2; text-align: center; }
+  .score dd { font-size: 1rem; }
+  .controls { display: contents; }
+  .controls select { flex: none; margin: 0; }
+  .buttons { flex: 1 0 100%; justify-content: space-between; }
+  .horn { margin-left: 0; }
 }

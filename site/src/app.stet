@@ -108,6 +108,12 @@ view Controls(now: Status) {
         <option value={district.name}>{district.title}</option>
       }
     </select>
+    <Buttons now={now}/>
+  </div>
+}
+
+view Buttons(now: Status) {
+  <div class="buttons">
     <SoundButton
       class="siren"
       label="Siren"
