@@ -1354,3 +1354,52 @@ test "in any supported window, the district's name and every control are in view
     }
   }
 }
+
+// Has the autopilot finish the round, and then keeps it from going on to the next.
+fn arrive(tab: BrowserTab) {
+  tab.press("a")
+  while to_go(tab) > 0 { wait(500ms) }
+  tab.press("a")
+  wait(1s)
+}
+
+// The part of the window that has the bay and the hospital, which is from column 104 to the end of
+// the field, and ten rows to each side of its middle.
+fn bay_and_hospital(canvas: BoundingBox) -> BoundingBox {
+  (x, y) = (canvas.x + canvas.width / 2, canvas.y + canvas.height / 2)
+  cell = min(max(canvas.width, canvas.height) / 130, min(canvas.width, canvas.height) / 74)
+  if canvas.height > canvas.width {
+    BoundingBox { x: x - 10 * cell, y: y - 64 * cell, width: 20 * cell, height: 24 * cell }
+  } else {
+    BoundingBox { x: x + 40 * cell, y: y - 10 * cell, width: 24 * cell, height: 20 * cell }
+  }
+}
+
+fn expect_card_fits(tab: BrowserTab, window: BoundingBox) {
+  card = tab.bounding_box(css("section.card"))
+  expect is_within(card, window) and not score_and_controls(tab).any(it => it.overlaps(card))
+  expect not card.overlaps(bay_and_hospital(tab.bounding_box(css("canvas"))))
+
+  lines = tab.bounding_boxes(css("section.card > *"))
+  expect lines.size == 3 and lines.all(line => is_within(line, card))
+}
+
+test "on a phone, the arrival card is in view, and covers neither the ambulance nor a control" {
+  set_time_limit(10m)
+  tab = open_game(has_touch_screen: true)
+  arrive(tab)
+  for has_best in [false, true] {
+    set_best_times(tab, has_best)
+    for (width, height) in [
+      (667, 375), (844, 340), (568, 320), (390, 664), (375, 553), (320, 454),
+    ] {
+      expect_card_fits(tab, resize_window(tab, width, height))
+      expect tab.texts(css("section.card > *"))
+        == ["Through in {score(tab)[1]}", "With the autopilot’s help.", "On to Festival Park"]
+
+      tab.tap("District")
+      expect tab.count(css("select:open")) == 1
+      tab.press("escape")
+    }
+  }
+}
