@@ -1403,3 +1403,23 @@ test "on a phone, the arrival card is in view, and covers neither the ambulance 
     }
   }
 }
+
+// After Three Bridges, the card's button has the longest of the names.
+test "in any supported window, the arrival card is in view, and covers nothing that's wanted next" {
+  set_time_limit(20m)
+  has_touch_screen = each(true, false)
+  tab = open_game(has_touch_screen: has_touch_screen)
+  tab.type("District", "Three Bridges")
+  names = width_of_names(tab)
+  arrive(tab)
+  onward_height = tab.bounding_box("On to The Colonnade").height
+  for has_best in [false, true] {
+    set_best_times(tab, has_best)
+    for (width, height) in supported_windows() {
+      window = resize_window(tab, width, height)
+      expect_card_fits(tab, window)
+      expect_controls_fit(tab, window, has_touch_screen, names)
+      expect tab.bounding_box("On to The Colonnade").height >= onward_height
+    }
+  }
+}
