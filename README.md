@@ -19,7 +19,7 @@ An ambulance has to cross a crowd of tiles that's almost solid. A tile can hop i
 - Beginning a round yourself, by Start over, N, "On to …" or the district list, switches off an autopilot that started by itself, however many districts it has crossed. The new round waits at 0:00, unhelped. An autopilot that you switched on stays on.
 - Z zooms in, R starts over, N goes to the next district, and ? pauses and explains.
 
-It's written in Stet, and needs a browser that has WebGPU. It fits any window from **320 × 454** upright, and from **568 × 320** sideways, with a touch screen or without. In those, the district's whole name and every control are in view and uncovered.
+It's written in Stet, and needs a browser that has WebGPU. It fits any window from **320 × 454** upright, and from **568 × 320** sideways, with a touch screen or without. In those, the district's whole name and every control are in view and uncovered, before arrival and after. The arrival card is wholly in view, and clear of the score and the ambulance, which it may cover only in the close-up.
 
     stet run      # serves it at http://127.0.0.1:8080
     stet prove    # proves the rules

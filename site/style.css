@@ -26,17 +26,17 @@ html, body { height: 100%; overflow: hidden; }
 .game h1 { margin: 0; font-size: 1.125rem; }
 .game > footer p { margin: 0; }
 
-.field { position: relative; }
+.field { position: relative; container-type: size; }
 .field canvas { position: absolute; width: 100%; height: 100%; touch-action: none; cursor: grab; }
 .field canvas:active { cursor: grabbing; }
 .field canvas:focus-visible { outline-offset: -2px; }
 
 .notice {
   position: absolute;
-  top: 22%;
-  left: 50%;
-  translate: -50% -50%;
+  inset: 0;
   width: max-content;
+  height: max-content;
+  margin: auto;
   max-width: 90%;
   padding: 1.5rem 2rem;
   text-align: center;
@@ -45,6 +45,16 @@ html, body { height: 100%; overflow: hidden; }
 
 .notice button { align-self: stretch; justify-self: stretch; }
 .notice h2 { font-size: 1.75rem; }
+
+/* The card keeps to the start's half of the field, since the ambulance is at the other end. */
+.arrival { inset: 0 50% 0 0.5rem; }
+.arrival.turned { inset: 50% 0 0.5rem; }
+
+@container (width < 25rem) or (height < 13rem) {
+  .arrival { gap: 0.25rem; min-width: 14.75rem; padding: 0.375rem 0.75rem; line-height: 1.2; }
+  .arrival h2 { font-size: 1.25rem; line-height: inherit; }
+  .arrival p { font-size: 0.875rem; }
+}
 
 .score { display: flex; gap: 1.25rem; margin: 0; }
 .score div { display: flex; align-items: baseline; gap: 0.4rem; }

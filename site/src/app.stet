@@ -249,7 +249,7 @@ view IconButton(label: Str, children: view(), ...button) {
 }
 
 view Arrival(now: Status) {
-  <section class="card stack notice">
+  <section class="card stack notice arrival" class.turned={session.is_turned}>
     <h2>"Through in {as_clock(now.seconds)}"</h2>
     if now.was_helped {
       <p>"With the autopilot’s help."</p>

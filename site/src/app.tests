@@ -1376,11 +1376,11 @@ fn bay_and_hospital(canvas: BoundingBox) -> BoundingBox {
 }
 
 fn expect_card_fits(tab: BrowserTab, window: BoundingBox) {
-  card = tab.bounding_box(css("section.card"))
+  card = tab.bounding_box(css(".arrival"))
   expect is_within(card, window) and not score_and_controls(tab).any(it => it.overlaps(card))
   expect not card.overlaps(bay_and_hospital(tab.bounding_box(css("canvas"))))
 
-  lines = tab.bounding_boxes(css("section.card > *"))
+  lines = tab.bounding_boxes(css(".arrival > *"))
   expect lines.size == 3 and lines.all(line => is_within(line, card))
 }
 
@@ -1394,7 +1394,7 @@ test "on a phone, the arrival card is in view, and covers neither the ambulance 
       (667, 375), (844, 340), (568, 320), (390, 664), (375, 553), (320, 454),
     ] {
       expect_card_fits(tab, resize_window(tab, width, height))
-      expect tab.texts(css("section.card > *"))
+      expect tab.texts(css(".arrival > *"))
         == ["Through in {score(tab)[1]}", "With the autopilot’s help.", "On to Festival Park"]
 
       tab.tap("District")
