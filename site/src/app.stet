@@ -261,7 +261,7 @@ view Arrival(now: Status) {
 }
 
 view Key(now: Status) {
-  <p class="advice" role="status">{now.advice.text}</p>
+  <p class="advice" role="status"><span>{now.advice.text}</span></p>
   <ColorKey/>
   <p class="census">
     "{now.tiles.with_commas()} tiles · {now.gaps.with_commas()} gaps · at most {now.district.limit} neighbors"

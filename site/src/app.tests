@@ -5,6 +5,7 @@ import ./district { District }
 import ./field { ambulance_at }
 import ./grid { Heading, Spot, cell_count }
 import ./round { Round }
+import ./status
 
 with test_tabs
 
@@ -1323,7 +1324,7 @@ test "on a phone, each district's whole name can be read, and every control fits
 // changes, and others at random, most of them small.
 fn supported_windows() -> List<(Int, Int)> {
   var windows = List<(Int, Int)>(), rng = random.new(1)
-  for width in [320, 480, 481, 567, 568, 600, 601, 900, 901, 1150, 1151] {
+  for width in [320, 480, 481, 567, 568, 600, 601, 640, 641, 900, 901, 1150, 1151] {
     windows.push((width, least_height(width)))
   }
 
@@ -1352,6 +1353,18 @@ test "in any supported window, the district's name and every control are in view
     for (width, height) in supported_windows() {
       expect_controls_fit(tab, resize_window(tab, width, height), has_touch_screen, names)
     }
+  }
+}
+
+test "in any supported window, the longest advice can be read to its end" {
+  set_time_limit(8m)
+  tab = open_game(has_touch_screen: true)
+  tab.press("s")
+  wait(7s)
+  for (width, height) in supported_windows() {
+    _ = resize_window(tab, width, height)
+    expect advice(tab) == status.Advice.all.max_by(it => it.text.size)?.text
+    expect is_within(tab.bounding_box(css(".advice span")), tab.bounding_box(css(".advice")))
   }
 }
 
