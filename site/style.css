@@ -112,6 +112,12 @@ html, body { height: 100%; overflow: hidden; }
   .census { max-width: 9rem; }
 }
 
+/* A touch screen's larger steering buttons would push the advice onto a third line. */
+@media (600px < width <= 640px) and (pointer: coarse) {
+  .game > footer { column-gap: 0.5rem; }
+  .advice { font-size: 0.8125rem; }
+}
+
 @media (max-width: 600px) {
   .score { flex: 1 0 100%; justify-content: space-around; }
   .controls, .buttons { gap: 0; }
