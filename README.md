@@ -65,6 +65,7 @@ These are also **only tested**:
 - That the districts can be crossed. The autopilot crosses each from four random layouts in under four minutes, and gets to the bay from every corner. Nothing proves that every layout can be crossed, and from a far corner of The Colonnade it often takes over four minutes.
 - The districts' courses: the number of sidesteps, which bridges are open, and that no straight lane gets past the columns.
 - The page's text, advice, controls, keys and close-up, and that it keeps the round while the GPU is away or the tab is hidden.
+- That the page fits its window. Tests measure it in about 60 sizes, in Chromium with an emulated touch screen and without, and at the browser's usual size of text.
 - The picture. Tests look at pixels of the tiles, gaps, ambulance, lamps, flash, route, rings and scenery. None checks the sliding and shivering of tiles, the glow or the beacons, and it has only been seen on a software GPU.
 
 ## The code
