@@ -92,6 +92,15 @@ You can begin a round yourself by Start over, N, "On to …" or the district lis
 ### Window sizes
 The game fits any window from 320 × 454 upright, and from 568 × 320 sideways, with a touch screen or without. In those, the district's whole name and every control are in view and uncovered, before arrival and after. The arrival card is wholly in view, and clear of the score and the ambulance, which it may cover only in the close-up.
 
+## Known limits
+These are known, and stay as they are.
+
+- A finger that rests in the margin beside the field takes the hand, so a second finger on the crowd does nothing.
+- The help puts the keyboard's hand back in the middle of the field.
+- The letter keys don't work in a Russian keyboard layout.
+- In Three Bridges' two nooks, between the narrow bridge and the shut one, the ambulance can be stuck with no advice to steer. The dashed line does lead out.
+- The autopilot can take over five minutes from a corner of The Colonnade.
+
 ## What is proved, and what is only tested
 A proof covers every possible play, while a test tries some. These commands check both:
 
