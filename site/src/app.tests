@@ -1,66 +1,27 @@
 import random
 import shading { Vec2, vec2 }
-import test_tabs { BoundingBox, BrowserTab, TestColor, css, open_blank_tab, open_tab, wait }
+import test_tabs { BoundingBox, BrowserTab, css, open_tab, wait }
 import ./district { District }
 import ./field { ambulance_at }
-import ./grid { Heading, Spot, cell_count }
+import ./grid { Heading, Spot }
 import ./round { Round }
 import ./status
+import ./page_tests/helpers/canvas {
+  color_of, draw_frame, has_ring_at, is_amber, is_dark, is_far_from, is_fiery, is_green, is_icy,
+  is_red, is_watery, is_white, pixel_of, tiles_aged,
+}
+import ./page_tests/helpers/playing {
+  Presser, arrive, haul, haul_round, let_up, mouse_down_on, nose, point_to, push_down, tab_to_crowd,
+  use_while_hauling,
+}
+import ./page_tests/helpers/screen {
+  advice, button_for, is_on, open_game, score, shown_district, shown_heading, to_go,
+}
 
 with test_tabs
 
-// Drawing in software is slow, so the tab has few frames, and draws only when a test will look.
-fn open_game(width: Int = 910, height: Int = 620, has_touch_screen: Bool = false) -> BrowserTab {
-  tab = open_blank_tab()
-  if has_touch_screen { tab.add_touch_screen() }
-  tab.add_gpu()
-  tab.resize(width, height)
-  tab.set_frame_rate(10)
-  tab.set_gpu_drawing(false)
-  tab.visit("/")
-  wait(100ms)
-  tab
-}
-
-fn draw_frame(tab: BrowserTab) {
-  tab.set_gpu_drawing(true)
-  wait(100ms)
-  tab.set_gpu_drawing(false)
-}
-
-// Where a point of the field is on a wide canvas, which shows it all and a cell more on each side.
-fn pixel_of(tab: BrowserTab, at: Vec2) -> (F64, F64) {
-  canvas = tab.bounding_box(css("canvas"))
-  scale = min(canvas.width / 130, canvas.height / 74)
-  (canvas.width / 2 + (F64(at.x) - 64) * scale, canvas.height / 2 + (F64(at.y) - 36) * scale)
-}
-
-fn color_of(tab: BrowserTab, at: Vec2) -> TestColor {
-  (x, y) = pixel_of(tab, at)
-  tab.color_at(css("canvas"), x, y)
-}
-
-fn point_to(tab: BrowserTab, at: Vec2) {
-  (x, y) = pixel_of(tab, at)
-  tab.point_at(css("canvas"), x, y)
-}
-
 // The page's first round as it begins, which is the same on every visit.
 fn first_round() -> Round { Round(:market, 1) }
-
-// The spots whose tiles last moved from `least` to `most` seconds ago.
-fn tiles_aged(round: Round, least: F32, most: F32) -> List<Spot> {
-  List.filled_by(cell_count, index => Spot.at_index(index)).filter(spot => {
-    age = round.crowd.age_of(round.crowd.marks[spot.index()])
-    round.crowd.field.at(spot) == :tile and least <= age <= most
-  })
-}
-
-fn is_icy(color: TestColor) -> Bool { color.b > 70 and color.b > color.g > color.r }
-
-fn is_fiery(color: TestColor) -> Bool { color.r > 200 and color.r > color.b + 50 }
-
-fn is_dark(color: TestColor) -> Bool { max(color.r, max(color.g, color.b)) < 45 }
 
 test "frozen tiles are icy, lively ones are fiery, and gaps are dark" {
   set_time_limit(4m)
@@ -76,18 +37,6 @@ test "frozen tiles are icy, lively ones are fiery, and gaps are dark" {
 
   // One or two of these may have hopped away since.
   expect tiles_aged(round, 1, 1.5)[..10].count(spot => is_fiery(color_of(tab, spot.center()))) >= 8
-}
-
-fn is_far_from(spot: Spot, others: [Spot], cells: F32 = 5) -> Bool {
-  others.all(other => (other.center() - spot.center()).length() > cells)
-}
-
-fn is_white(color: TestColor) -> Bool { min(color.r, min(color.g, color.b)) > 215 }
-
-fn is_red(color: TestColor) -> Bool { color.r > 180 and max(color.g, color.b) < 90 }
-
-fn is_green(color: TestColor) -> Bool {
-  color.g > 170 and color.g > color.r + 30 and color.g > color.b
 }
 
 test "the ambulance stands at the start, and its bay and the hospital at the far end" {
@@ -155,14 +104,6 @@ test "the page outlasts random use" {
   wait(200ms)
   expect score(tab) == ["101", "0:00"]
 }
-
-fn score(tab: BrowserTab) -> List<Text> { tab.texts(css(".score dd")) }
-
-fn to_go(tab: BrowserTab) -> Int { score(tab)[0].to_int() else panic("there's no score") }
-
-fn nose(tab: BrowserTab) -> F32 { F32(114 - to_go(tab)) }
-
-fn advice(tab: BrowserTab) -> Text { tab.texts(css(".advice")).join("") }
 
 test "the first screen gives the score, the census and what to do" {
   set_time_limit(4m)
@@ -246,8 +187,6 @@ test "stalls, trees, water and columns are drawn where their walls are" {
   column = color_of(tab, vec2(34, 24))
   expect column.r > 150 and 0 < column.b - column.r < 30
 }
-
-fn is_watery(color: TestColor) -> Bool { color.r < 60 and color.b > color.g + 15 }
 
 test "the river runs under three bridges, the middle one is shut, and the line goes round it" {
   set_time_limit(4m)
@@ -345,8 +284,6 @@ test "the autopilot gets through, green waves greet it, and the next district is
   expect tab.value("District") == "park" and score(tab)[0] != "0" and tab.is_enabled("Horn")
 }
 
-fn is_on(tab: BrowserTab, button: Str) -> Bool { tab.attribute(button, "aria-pressed") == "true" }
-
 test "the autopilot's ten seconds go on while you point and zoom, but wait for the help" {
   set_time_limit(4m)
   tab = open_game()
@@ -416,29 +353,6 @@ test "a finger that lands just as another lifts grabs where it lands" {
   wait(500ms)
   draw_frame(tab)
   expect [vec2(72, 10), vec2(56, 10)].all(at => color_of(tab, at).g > 190)
-}
-
-// Sounds the siren, and hauls the gaps from behind the ambulance round to its nose.
-fn haul_round(tab: BrowserTab) {
-  x = nose(tab)
-  tab.press("s")
-  haul(
-    tab,
-    [vec2(x - 11, 36), vec2(x - 9, 40), vec2(x, 40), vec2(x + 2, 36), vec2(x + 5, 36)],
-    700ms,
-  )
-}
-
-fn haul(tab: BrowserTab, stops: [Vec2], time_for_each: Duration) {
-  point_to(tab, stops[0])
-  tab.pointer_down()
-  for stop in stops {
-    point_to(tab, stop)
-    wait(time_for_each)
-  }
-
-  tab.pointer_up()
-  wait(100ms)
 }
 
 test "a person can get through, and their time is kept after a reload" {
@@ -692,13 +606,6 @@ test "every shortcut acts once, wherever the focus is and however long it's held
   }
 }
 
-fn shown_district(tab: BrowserTab) -> District {
-  District.from_name(tab.value("District")) else panic("there's no such district")
-}
-
-// The crowd comes after the last button.
-fn tab_to_crowd(tab: BrowserTab) { tab.press_in("How it works", "tab") }
-
 fn hold_arrow(tab: BrowserTab, arrow: Str, time: Duration) {
   tab.key_down(arrow)
   wait(time)
@@ -714,16 +621,6 @@ test "gaps can be hauled to the nose with the keyboard alone" {
   hold_arrow(tab, "left", 5800ms)
   wait(3s)
   expect nose(tab) >= 16 and score(tab)[1] == "0:08"
-}
-
-// Whether the hand's ring is drawn around this pixel, on a canvas with ten pixels to a cell.
-fn has_ring_at(tab: BrowserTab, x: F64, y: F64) -> Bool {
-  [(80.0, 0.0), (-80.0, 0.0), (0.0, 80.0), (0.0, -80.0)].all(
-    ((dx, dy)) => [-2.0, -1.0, 0.0, 1.0, 2.0].any(slack => {
-      (across, down) = (dx + slack * dx / 80, dy + slack * dy / 80)
-      tab.color_at(css("canvas"), x + across, y + down).g > 170
-    })
-  )
 }
 
 test "each arrow takes the hand its own way on the screen, even when the picture is turned" {
@@ -758,18 +655,6 @@ test "the space bar takes over, and the hand opens when it's let go or the focus
   tab.press("a")
   wait(200ms)
   expect is_on(tab, "Autopilot")
-}
-
-table button_for(heading: Heading) -> Text {
-  :east  => "Ahead"
-  :south => "Right"
-  :west  => "Back"
-  :north => "Left"
-}
-
-// The steering buttons that are marked.
-fn shown_heading(tab: BrowserTab) -> List<Text> {
-  Heading.all.map(button_for).filter(button => is_on(tab, button))
 }
 
 test "the keys and the buttons steer, which starts neither the clock nor the autopilot" {
@@ -865,35 +750,6 @@ test "steering does nothing while the help is open" {
   expect shown_heading(tab) == ["Ahead"]
 }
 
-// Begins a haul to the right from the middle of the field, and meanwhile works one control.
-fn use_while_hauling(tab: BrowserTab, button: Str, key: Str) {
-  (x, y) = pixel_of(tab, vec2(64, 36))
-  (hauls_by, uses_by) = each(("finger", "key"), ("finger", "finger"), ("space", "mouse"))
-  if hauls_by == "finger" {
-    tab.finger_down(css("canvas"), x, y)
-    wait(200ms)
-    tab.finger_move(css("canvas"), x + 400, y)
-  } else {
-    tab_to_crowd(tab)
-    tab.key_down("space")
-    tab.key_down("right")
-  }
-
-  match uses_by {
-    "key" => tab.press(key)
-    "finger" => {
-      tab.finger_down(button, 10, 10, finger: 2)
-      tab.finger_up(finger: 2)
-    }
-    else => tab.click(button)
-  }
-
-  // A hand that had let go would have jumped ahead or stopped. This one has gone 12 cells.
-  wait(900ms)
-  draw_frame(tab)
-  expect has_ring_at(tab, x + 120, y)
-}
-
 test "steering by a key, a second finger or the mouse doesn't drop a haul" {
   set_time_limit(5m)
   tab = open_game(1300, 840)
@@ -918,8 +774,6 @@ test "heading right, the lamps are below on a wide screen, and to the right on a
   expect lamps.all(color => is_red(color) or is_green(color))
   expect arrow_on(tab, "Right") == if is_tall { "right" } else { "down" }
 }
-
-fn is_amber(color: TestColor) -> Bool { color.r > 230 and 170 < color.g < 240 and color.b < 110 }
 
 test "backed up to the edge, the lamps are amber, and the advice is to steer" {
   set_time_limit(5m)
@@ -1132,12 +986,6 @@ test "the siren sounds by a key, a second finger or the mouse, and doesn't drop 
   expect tab.is_disabled("Siren")
 }
 
-// Unlike `click`, this doesn't refuse a button that's recharging.
-fn mouse_down_on(tab: BrowserTab, button: Str) {
-  tab.point_at(button, 10, 10)
-  tab.pointer_down()
-}
-
 test "a press on the Siren button that came too soon is none, and Enter then sounds it" {
   set_time_limit(4m)
   tab = open_game()
@@ -1181,34 +1029,6 @@ test "letting go of a steering button doesn't undo a later change of heading" {
 }
 
 const haul_buttons: List<Text> = ["Siren", "Horn", "Ahead", "Left", "Right", "Back"]
-
-type Presser = mouse | finger | enter | space
-
-fn push_down(tab: BrowserTab, button: Str, presser: Presser) {
-  match presser {
-    :mouse => mouse_down_on(tab, button)
-    :finger => tab.finger_down(button, 10, 10, finger: 2)
-    :enter | :space => {
-      tab.focus(button)
-      tab.key_down(presser.name)
-    }
-  }
-
-  wait(100ms)
-}
-
-fn let_up(tab: BrowserTab, presser: Presser) {
-  match presser {
-    :mouse => tab.pointer_up()
-    :finger => tab.finger_up(finger: 2)
-    :enter | :space => {
-      tab.key_repeat(presser.name)
-      tab.key_up(presser.name)
-    }
-  }
-
-  wait(100ms)
-}
 
 fn has_acted(tab: BrowserTab, button: Str) -> Bool { tab.is_disabled(button) or is_on(tab, button) }
 
@@ -1366,14 +1186,6 @@ test "in any supported window, the longest advice can be read to its end" {
     expect advice(tab) == status.Advice.all.max_by(it => it.text.size)?.text
     expect is_within(tab.bounding_box(css(".advice span")), tab.bounding_box(css(".advice")))
   }
-}
-
-// Has the autopilot finish the round, and then keeps it from going on to the next.
-fn arrive(tab: BrowserTab) {
-  tab.press("a")
-  while to_go(tab) > 0 { wait(500ms) }
-  tab.press("a")
-  wait(1s)
 }
 
 // The part of the window that has the bay and the hospital, which is from column 104 to the end of

@@ -1,0 +1,69 @@
+// Finds places on the canvas, and looks at what is drawn there.
+import shading { Vec2 }
+import test_tabs { BrowserTab, TestColor, css, wait }
+import ../../grid { Spot, cell_count }
+import ../../round { Round }
+
+pub fn draw_frame(tab: BrowserTab) {
+  tab.set_gpu_drawing(true)
+  wait(100ms)
+  tab.set_gpu_drawing(false)
+}
+
+// Where a point of the field is on a wide canvas, which shows it all and a cell more on each side.
+pub fn pixel_of(tab: BrowserTab, at: Vec2) -> (F64, F64) {
+  canvas = tab.bounding_box(css("canvas"))
+  scale = min(canvas.width / 130, canvas.height / 74)
+  (canvas.width / 2 + (F64(at.x) - 64) * scale, canvas.height / 2 + (F64(at.y) - 36) * scale)
+}
+
+pub fn color_of(tab: BrowserTab, at: Vec2) -> TestColor {
+  (x, y) = pixel_of(tab, at)
+  tab.color_at(css("canvas"), x, y)
+}
+
+// Whether the hand's ring is drawn around this pixel, on a canvas with ten pixels to a cell.
+pub fn has_ring_at(tab: BrowserTab, x: F64, y: F64) -> Bool {
+  [(80.0, 0.0), (-80.0, 0.0), (0.0, 80.0), (0.0, -80.0)].all(
+    ((dx, dy)) => [-2.0, -1.0, 0.0, 1.0, 2.0].any(slack => {
+      (across, down) = (dx + slack * dx / 80, dy + slack * dy / 80)
+      tab.color_at(css("canvas"), x + across, y + down).g > 170
+    })
+  )
+}
+
+// ## Colors
+
+pub fn is_icy(color: TestColor) -> Bool { color.b > 70 and color.b > color.g > color.r }
+
+pub fn is_fiery(color: TestColor) -> Bool { color.r > 200 and color.r > color.b + 50 }
+
+pub fn is_dark(color: TestColor) -> Bool { max(color.r, max(color.g, color.b)) < 45 }
+
+pub fn is_white(color: TestColor) -> Bool { min(color.r, min(color.g, color.b)) > 215 }
+
+pub fn is_red(color: TestColor) -> Bool { color.r > 180 and max(color.g, color.b) < 90 }
+
+pub fn is_green(color: TestColor) -> Bool {
+  color.g > 170 and color.g > color.r + 30 and color.g > color.b
+}
+
+pub fn is_amber(color: TestColor) -> Bool {
+  color.r > 230 and 170 < color.g < 240 and color.b < 110
+}
+
+pub fn is_watery(color: TestColor) -> Bool { color.r < 60 and color.b > color.g + 15 }
+
+// ## Tiles to look at
+
+// The spots whose tiles last moved from `least` to `most` seconds ago.
+pub fn tiles_aged(round: Round, least: F32, most: F32) -> List<Spot> {
+  List.filled_by(cell_count, index => Spot.at_index(index)).filter(spot => {
+    age = round.crowd.age_of(round.crowd.marks[spot.index()])
+    round.crowd.field.at(spot) == :tile and least <= age <= most
+  })
+}
+
+pub fn is_far_from(spot: Spot, others: [Spot], cells: F32 = 5) -> Bool {
+  others.all(other => (other.center() - spot.center()).length() > cells)
+}
