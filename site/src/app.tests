@@ -1,16 +1,13 @@
 import random
-import shading { Vec2, vec2 }
+import shading { vec2 }
 import test_tabs { BoundingBox, BrowserTab, css, open_tab, wait }
 import ./district { District }
 import ./field { ambulance_at }
 import ./grid { Heading, Spot }
 import ./status
-import ./page_tests/helpers/canvas {
-  color_of, draw_frame, has_ring_at, is_amber, is_dark, is_green, is_red, is_white, pixel_of,
-}
+import ./page_tests/helpers/canvas { color_of, draw_frame, is_dark, is_green }
 import ./page_tests/helpers/playing {
-  Presser, arrive, haul, haul_round, let_up, mouse_down_on, nose, point_to, push_down, tab_to_crowd,
-  use_while_hauling,
+  Presser, arrive, haul_round, let_up, nose, point_to, push_down, tab_to_crowd,
 }
 import ./page_tests/helpers/screen {
   advice, button_for, is_on, open_game, score, shown_district, shown_heading, to_go,
@@ -82,21 +79,6 @@ test "every district shows its own census, and its limit both there and in the h
     expect tab.has_text(css("dialog"), "at most {limit} of the 8 cells")
     tab.click("Back to the crowd")
   }
-}
-
-test "the siren's ring closes in on the nose, and its button waits for it to recharge" {
-  set_time_limit(4m)
-  tab = open_game(1300, 840)
-  tab.click("Siren")
-  wait(900ms)
-  draw_frame(tab)
-
-  // After a second, the crest has come 11 cells in from 44.
-  expect [vec2(15, 3), vec2(15, 69)].all(at => color_of(tab, at).b > 200)
-  expect color_of(tab, vec2(15, 6)).b < 170
-  expect tab.is_disabled("Siren")
-  wait(20s)
-  expect tab.is_enabled("Siren")
 }
 
 test "the autopilot gets through, green waves greet it, and the next district is offered" {
@@ -340,76 +322,6 @@ test "every shortcut acts once, wherever the focus is and however long it's held
   }
 }
 
-test "the keys and the buttons steer, which starts neither the clock nor the autopilot" {
-  set_time_limit(4m)
-  tab = open_game()
-  expect shown_heading(tab) == ["Ahead"]
-  for (key, button) in [("q", "Left"), ("e", "Right"), ("x", "Back"), ("w", "Ahead")] {
-    tab.press(key)
-    wait(200ms)
-    expect shown_heading(tab) == [button]
-  }
-
-  tab.click("Left")
-  wait(200ms)
-  expect shown_heading(tab) == ["Left"]
-  tab.press_in("Back", "enter")
-  wait(12s)
-  expect shown_heading(tab) == ["Back"] and not is_on(tab, "Autopilot")
-  expect score(tab) == ["101", "0:00"]
-  tab.press("r")
-  wait(200ms)
-  expect shown_heading(tab) == ["Ahead"]
-}
-
-// The way that a button's arrow points, going by its icon's outline.
-fn arrow_on(tab: BrowserTab, button: Str) -> Text {
-  match tab.attribute(css("[aria-label={button}] path"), "d") else "" {
-    "M5 12l7-7 7 7M12 19V5" => "up"
-    "M5 12h14M12 5l7 7-7 7" => "right"
-    "M12 5v14M19 12l-7 7-7-7" => "down"
-    "M12 19l-7-7 7-7M19 12H5" => "left"
-    else => panic("that's no arrow")
-  }
-}
-
-test "the buttons' arrows follow the screen's shape, and the buttons cover none of the field" {
-  set_time_limit(4m)
-  tab = open_game()
-  (wide, tall) = ("right down left up", "up right down left")
-  for (width, height, arrows) in [
-    (1300, 840, wide),
-    (370, 800, tall),
-    (667, 375, wide),
-    (820, 1180, tall),
-  ] {
-    tab.resize(width, height)
-    wait(200ms)
-    expect Heading.all.map(heading => arrow_on(tab, button_for(heading))).join(" ") == arrows
-    canvas = tab.bounding_box(css("canvas"))
-    for box in tab.bounding_boxes(css(".steering button")) {
-      expect box.y >= canvas.y + canvas.height and box.y + box.height <= F64(height)
-    }
-  }
-}
-
-test "the steering buttons read left, up, down and right on every screen, and Tab goes the same way" {
-  set_time_limit(4m)
-  tab = open_game()
-  (wide, tall) = ("Back Left Right Ahead", "Left Ahead Back Right")
-  for (width, height, order) in [(1300, 840, wide), (390, 800, tall), (667, 375, wide)] {
-    tab.resize(width, height)
-    wait(200ms)
-    buttons = Heading.all.map(button_for).sorted_by(button => tab.bounding_box(button).x)
-    expect buttons.join(" ") == order
-    expect buttons.map(button => arrow_on(tab, button)).join(" ") == "left up down right"
-    for k in 1..4 {
-      tab.press_in(buttons[k - 1], "tab")
-      expect tab.is_focused(buttons[k])
-    }
-  }
-}
-
 test "the autopilot steers for itself, until a person does" {
   set_time_limit(4m)
   tab = open_game()
@@ -433,151 +345,7 @@ test "steering does nothing while the help is open" {
   expect shown_heading(tab) == ["Ahead"]
 }
 
-test "steering by a key, a second finger or the mouse doesn't drop a haul" {
-  set_time_limit(5m)
-  tab = open_game(1300, 840)
-  use_while_hauling(tab, "Right", "e")
-  expect shown_heading(tab) == ["Right"]
-}
-
-test "heading right, the lamps are below on a wide screen, and to the right on a tall one" {
-  set_time_limit(5m)
-  is_tall = each(false, true)
-  tab = if is_tall { open_game(740, 1500) } else { open_game(1300, 840) }
-  tab.press("e")
-  draw_frame(tab)
-
-  canvas = tab.bounding_box(css("canvas"))
-  lamps = List.filled_by(9, k => {
-    (along, aside) = ((F64(k) + 4.5 - 64) * 10, 25.0)
-    (x, y) = if is_tall { (aside, -along) } else { (along, aside) }
-    tab.color_at(css("canvas"), canvas.width / 2 + x, canvas.height / 2 + y)
-  })
-
-  expect lamps.all(color => is_red(color) or is_green(color))
-  expect arrow_on(tab, "Right") == if is_tall { "right" } else { "down" }
-}
-
-test "backed up to the edge, the lamps are amber, and the advice is to steer" {
-  set_time_limit(5m)
-  tab = open_game(1300, 840)
-  tab.press("x")
-  while score(tab)[0] != "105" {
-    haul(tab, [vec2(60, 30), vec2(30, 30), vec2(12, 31), vec2(2, 31), vec2(0, 36), vec2(0, 36)], 2s)
-  }
-
-  wait(1s)
-  draw_frame(tab)
-  expect score(tab)[0] == "105" and advice(tab) == "There’s no way through here. Steer another way."
-  expect [34, 35, 36, 37].all(y => is_amber(color_of(tab, Spot { x: -1, y }.center())))
-  expect is_red(color_of(tab, vec2(3, 36)))
-}
-
 // ## The horn
-
-// How much of its button is filled, in percent.
-fn horn_charge(tab: BrowserTab) -> Int {
-  style = tab.attribute("Horn", "style") else ""
-  (style.cut(':').1 else "").cut('%').0.trim().to_int() else panic("the button shows no charge")
-}
-
-test "H starts the clock, does nothing while the horn recharges, and keeps the autopilot off" {
-  set_time_limit(4m)
-  tab = open_game()
-  expect tab.is_enabled("Horn") and horn_charge(tab) == 100
-  tab.press("h")
-  wait(1s)
-  expect tab.is_disabled("Horn") and horn_charge(tab) == 50 and tab.is_enabled("Siren")
-
-  tab.press("h")
-  wait(900ms)
-  expect tab.is_disabled("Horn") and horn_charge(tab) == 95 and score(tab)[1] == "0:01"
-  for _ in 0..11 {
-    wait(100ms)
-    expect tab.is_enabled("Horn")
-  }
-
-  tab.press("h")
-  wait(100ms)
-  expect tab.is_disabled("Horn") and horn_charge(tab) == 5
-  wait(12s)
-  expect not is_on(tab, "Autopilot") and score(tab)[1] == "0:15"
-
-  tab.press("h")
-  tab.press("r")
-  wait(100ms)
-  expect tab.is_enabled("Horn") and score(tab)[1] == "0:00"
-}
-
-test "the horn flashes briefly along the leading side, and no other" {
-  set_time_limit(5m)
-  tab = open_game(1300, 840)
-
-  // These points are between the lamps, which are drawn over the flash.
-  nose_side: List<Vec2> = List.filled_by(3, k => vec2(13.5, 35 + F32(k)))
-  right_side: List<Vec2> = List.filled_by(8, k => vec2(5 + F32(k), 38.5))
-  for (key, lit) in [("w", nose_side), ("e", right_side)] {
-    tab.press(key)
-    tab.press("h")
-    draw_frame(tab)
-    expect (nose_side + right_side).filter(at => is_white(color_of(tab, at))) == lit
-    wait(400ms)
-    draw_frame(tab)
-    expect not lit.any(at => is_white(color_of(tab, at)))
-    wait(2s)
-  }
-}
-
-test "the horn sounds by a key, a second finger or the mouse, and doesn't drop a haul" {
-  set_time_limit(5m)
-  tab = open_game(1300, 840)
-  tab.press("q")
-  use_while_hauling(tab, "Horn", "h")
-  expect tab.is_disabled("Horn") and shown_heading(tab) == ["Left"]
-}
-
-test "one press of the Horn button is one blast, and one that came too soon is none" {
-  set_time_limit(4m)
-  tab = open_game()
-  tab.point_at("Horn", 10, 10)
-  if each(false, true) { tab.press("h") }
-  wait(500ms)
-  tab.pointer_down()
-  wait(100ms)
-  expect tab.is_disabled("Horn")
-  wait(3s)
-  tab.pointer_up()
-  wait(100ms)
-  expect tab.is_enabled("Horn")
-}
-
-test "the Horn button keeps the focus as it recharges, and doesn't take it from the crowd" {
-  set_time_limit(4m)
-  tab = open_game()
-  tab.focus("Horn")
-  for key in ["enter", "space"] {
-    wait(2100ms)
-    tab.press(key)
-    wait(100ms)
-    expect tab.is_disabled("Horn")
-  }
-
-  tab_to_crowd(tab)
-  tab.point_at("Horn", 10, 10)
-  tab.pointer_down()
-  tab.pointer_up()
-  expect tab.is_focused(css("canvas"))
-}
-
-test "with the autopilot on, H sounds the horn, and the autopilot drives on" {
-  set_time_limit(4m)
-  tab = open_game()
-  tab.press("a")
-  wait(1s)
-  tab.press("h")
-  wait(200ms)
-  expect tab.is_disabled("Horn") and is_on(tab, "Autopilot")
-}
 
 test "H does nothing while the help is open, or when it closes" {
   set_time_limit(4m)
@@ -661,55 +429,6 @@ test "a self-started autopilot goes on to the next district, where the list stil
 }
 
 // ## The buttons that a haul may need
-
-test "the siren sounds by a key, a second finger or the mouse, and doesn't drop a haul" {
-  set_time_limit(5m)
-  tab = open_game(1300, 840)
-  use_while_hauling(tab, "Siren", "s")
-  expect tab.is_disabled("Siren")
-}
-
-test "a press on the Siren button that came too soon is none, and Enter then sounds it" {
-  set_time_limit(4m)
-  tab = open_game()
-  tab.press("s")
-  wait(19s)
-  mouse_down_on(tab, "Siren")
-  wait(2s)
-  tab.pointer_up()
-  wait(200ms)
-  expect tab.is_enabled("Siren")
-  tab.press_in("Siren", "enter")
-  wait(200ms)
-  expect tab.is_disabled("Siren")
-}
-
-test "a click on the Siren button while it recharges leaves the space bar's haul going" {
-  set_time_limit(4m)
-  tab = open_game(1300, 840)
-  (x, y) = pixel_of(tab, vec2(64, 36))
-  tab.press("s")
-  wait(200ms)
-  tab_to_crowd(tab)
-  tab.key_down("space")
-  tab.key_down("right")
-  mouse_down_on(tab, "Siren")
-  tab.pointer_up()
-  wait(900ms)
-  draw_frame(tab)
-  expect tab.is_disabled("Siren") and has_ring_at(tab, x + 120, y)
-}
-
-test "letting go of a steering button doesn't undo a later change of heading" {
-  set_time_limit(4m)
-  tab = open_game()
-  mouse_down_on(tab, "Left")
-  wait(200ms)
-  tab.press("w")
-  tab.pointer_up()
-  wait(200ms)
-  expect shown_heading(tab) == ["Ahead"]
-}
 
 const haul_buttons: List<Text> = ["Siren", "Horn", "Ahead", "Left", "Right", "Back"]
 

@@ -1,0 +1,61 @@
+// The siren, by its key and its button.
+import shading { vec2 }
+import test_tabs { wait }
+import ./helpers/canvas { color_of, draw_frame, has_ring_at, pixel_of }
+import ./helpers/playing { mouse_down_on, tab_to_crowd, use_while_hauling }
+import ./helpers/screen { open_game }
+
+with test_tabs
+
+test "the siren's ring closes in on the nose, and its button waits for it to recharge" {
+  set_time_limit(4m)
+  tab = open_game(1300, 840)
+  tab.click("Siren")
+  wait(900ms)
+  draw_frame(tab)
+
+  // After a second, the crest has come 11 cells in from 44.
+  expect [vec2(15, 3), vec2(15, 69)].all(at => color_of(tab, at).b > 200)
+  expect color_of(tab, vec2(15, 6)).b < 170
+  expect tab.is_disabled("Siren")
+  wait(20s)
+  expect tab.is_enabled("Siren")
+}
+
+test "the siren sounds by a key, a second finger or the mouse, and doesn't drop a haul" {
+  set_time_limit(5m)
+  tab = open_game(1300, 840)
+  use_while_hauling(tab, "Siren", "s")
+  expect tab.is_disabled("Siren")
+}
+
+test "a press on the Siren button that came too soon is none, and Enter then sounds it" {
+  set_time_limit(4m)
+  tab = open_game()
+  tab.press("s")
+  wait(19s)
+  mouse_down_on(tab, "Siren")
+  wait(2s)
+  tab.pointer_up()
+  wait(200ms)
+  expect tab.is_enabled("Siren")
+  tab.press_in("Siren", "enter")
+  wait(200ms)
+  expect tab.is_disabled("Siren")
+}
+
+test "a click on the Siren button while it recharges leaves the space bar's haul going" {
+  set_time_limit(4m)
+  tab = open_game(1300, 840)
+  (x, y) = pixel_of(tab, vec2(64, 36))
+  tab.press("s")
+  wait(200ms)
+  tab_to_crowd(tab)
+  tab.key_down("space")
+  tab.key_down("right")
+  mouse_down_on(tab, "Siren")
+  tab.pointer_up()
+  wait(900ms)
+  draw_frame(tab)
+  expect tab.is_disabled("Siren") and has_ring_at(tab, x + 120, y)
+}
