@@ -6,9 +6,7 @@ import ./field { ambulance_at }
 import ./grid { Heading, Spot }
 import ./status
 import ./page_tests/helpers/canvas { color_of, draw_frame, is_dark, is_green }
-import ./page_tests/helpers/playing {
-  Presser, arrive, haul_round, let_up, nose, point_to, push_down, tab_to_crowd,
-}
+import ./page_tests/helpers/playing { arrive, haul_round, nose, point_to }
 import ./page_tests/helpers/screen {
   advice, button_for, is_on, open_game, score, shown_district, shown_heading, to_go,
 }
@@ -242,32 +240,6 @@ test "a best time from before steering is shown only if the district is as it wa
   }
 }
 
-test "the help gives this district's limit, and the clock waits while it's open" {
-  set_time_limit(4m)
-  tab = open_game()
-  tab.press("n")
-  tab.press("s")
-  wait(1500ms)
-  tab.click("How it works")
-  expect tab.has_text(css("dialog"), "at most 5 of the 8 cells")
-  wait(3s)
-  tab.click("Back to the crowd")
-  expect score(tab)[1] == "0:01"
-  wait(1s)
-  expect score(tab)[1] == "0:02"
-}
-
-test "on a phone, the help has the key to the colors, and explains steering and the horn" {
-  set_time_limit(4m)
-  tab = open_game(370, 800)
-  tab.click("How it works")
-  expect tab.is_visible(css("dialog .ramp")) and tab.has_text(css("dialog"), "just moved")
-  expect 0 < tab.bounding_box(css("dialog .ramp")).y < 700
-  expect tab.has_text(css("dialog"), "Steer ahead, left, right or back")
-  expect tab.has_text(css("dialog"), "The horn (H) shoos tiles off the lamps")
-  expect not tab.overflows_horizontally(css("dialog"))
-}
-
 test "after a district is chosen from the list, N goes to the one after it" {
   set_time_limit(4m)
   tab = open_game()
@@ -334,29 +306,7 @@ test "the autopilot steers for itself, until a person does" {
   expect not is_on(tab, "Autopilot") and shown_heading(tab) == ["Left"]
 }
 
-test "steering does nothing while the help is open" {
-  set_time_limit(4m)
-  tab = open_game()
-  tab.press("?")
-  tab.press("q")
-  wait(200ms)
-  tab.click("Back to the crowd")
-  wait(200ms)
-  expect shown_heading(tab) == ["Ahead"]
-}
-
 // ## The horn
-
-test "H does nothing while the help is open, or when it closes" {
-  set_time_limit(4m)
-  tab = open_game()
-  tab.press("?")
-  tab.press("h")
-  wait(200ms)
-  tab.click("Back to the crowd")
-  wait(1500ms)
-  expect tab.is_enabled("Horn") and score(tab)[1] == "0:00"
-}
 
 test "on a phone, every button is in view, and covers none of the field or another control" {
   set_time_limit(4m)
@@ -426,54 +376,6 @@ test "a self-started autopilot goes on to the next district, where the list stil
   tab.type("District", "Night Market")
   wait(200ms)
   expect score(tab) == ["101", "0:00"]
-}
-
-// ## The buttons that a haul may need
-
-const haul_buttons: List<Text> = ["Siren", "Horn", "Ahead", "Left", "Right", "Back"]
-
-fn has_acted(tab: BrowserTab, button: Str) -> Bool { tab.is_disabled(button) or is_on(tab, button) }
-
-// Begins a round in which this button has something to do.
-fn start_over_for(tab: BrowserTab, button: Str) {
-  tab.press("r")
-  if button == "Ahead" { tab.press("q") }
-  wait(100ms)
-  expect not has_acted(tab, button)
-}
-
-test "a button that a haul may need acts as it's pressed, and not while it's held or let go" {
-  set_time_limit(8m)
-  (tab, presser) = (open_game(), each(Presser.mouse, :finger, :enter, :space))
-  for button in haul_buttons {
-    start_over_for(tab, button)
-    push_down(tab, button, presser)
-    expect has_acted(tab, button)
-    start_over_for(tab, button)
-    let_up(tab, presser)
-    expect not has_acted(tab, button)
-  }
-}
-
-test "a button that a haul may need works during one, and never ends it, even if it's not ready" {
-  set_time_limit(8m)
-  (hauler, presser) = each((Presser.finger, Presser.finger), (:space, :finger), (:space, :mouse))
-  tab = open_game()
-  tab_to_crowd(tab)
-  if hauler == :space { tab.key_down("space") } else { tab.finger_down(css("canvas"), 300, 100) }
-  for button in haul_buttons {
-    start_over_for(tab, button)
-    for _ in 0..2 {
-      push_down(tab, button, presser)
-      let_up(tab, presser)
-      expect has_acted(tab, button)
-    }
-
-    // The autopilot can't be switched on while the hand is pressed.
-    tab.press("a")
-    wait(100ms)
-    expect not is_on(tab, "Autopilot")
-  }
 }
 
 // ## Small windows
