@@ -23,9 +23,11 @@ test "a button that a haul may need acts as it's pressed, and not while it's hel
   for button in haul_buttons {
     start_over_for(tab, button)
     push_down(tab, button, presser)
+    wait(100ms)
     expect has_acted(tab, button)
     start_over_for(tab, button)
-    let_up(tab, presser)
+    let_up(tab, button, presser)
+    wait(100ms)
     expect not has_acted(tab, button)
   }
 }
@@ -40,7 +42,9 @@ test "a button that a haul may need works during one, and never ends it, even if
     start_over_for(tab, button)
     for _ in 0..2 {
       push_down(tab, button, presser)
-      let_up(tab, presser)
+      wait(100ms)
+      let_up(tab, button, presser)
+      wait(100ms)
       expect has_acted(tab, button)
     }
 

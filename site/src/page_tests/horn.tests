@@ -2,7 +2,9 @@
 import shading { Vec2, vec2 }
 import test_tabs { BrowserTab, css, wait }
 import ./helpers/canvas { color_of, draw_frame, is_white }
-import ./helpers/playing { tab_to_crowd, use_while_hauling }
+import ./helpers/playing {
+  haulers_and_pressers, let_up, push_down, tab_to_crowd, use_while_hauling,
+}
 import ./helpers/screen { is_on, open_game, score, shown_heading }
 
 with test_tabs
@@ -64,21 +66,21 @@ test "the horn sounds by a key, a second finger or the mouse, and doesn't drop a
   set_time_limit(5m)
   tab = open_game(1300, 840)
   tab.press("q")
-  use_while_hauling(tab, "Horn", "h")
+  (hauler, presser) = each(haulers_and_pressers)
+  use_while_hauling(tab, "Horn", hauler, presser)
   expect tab.is_disabled("Horn") and shown_heading(tab) == ["Left"]
 }
 
 test "one press of the Horn button is one blast, and one that came too soon is none" {
   set_time_limit(4m)
   tab = open_game()
-  tab.point_at("Horn", 10, 10)
   if each(false, true) { tab.press("h") }
   wait(500ms)
-  tab.pointer_down()
+  push_down(tab, "Horn", :mouse)
   wait(100ms)
   expect tab.is_disabled("Horn")
   wait(3s)
-  tab.pointer_up()
+  let_up(tab, "Horn", :mouse)
   wait(100ms)
   expect tab.is_enabled("Horn")
 }
@@ -95,9 +97,8 @@ test "the Horn button keeps the focus as it recharges, and doesn't take it from 
   }
 
   tab_to_crowd(tab)
-  tab.point_at("Horn", 10, 10)
-  tab.pointer_down()
-  tab.pointer_up()
+  push_down(tab, "Horn", :mouse)
+  let_up(tab, "Horn", :mouse)
   expect tab.is_focused(css("canvas"))
 }
 

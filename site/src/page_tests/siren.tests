@@ -1,8 +1,8 @@
 // The siren, by its key and its button.
 import shading { vec2 }
 import test_tabs { wait }
-import ./helpers/canvas { color_of, draw_frame, has_ring_at, pixel_of }
-import ./helpers/playing { mouse_down_on, tab_to_crowd, use_while_hauling }
+import ./helpers/canvas { color_of, draw_frame }
+import ./helpers/playing { haulers_and_pressers, let_up, push_down, use_while_hauling }
 import ./helpers/screen { open_game }
 
 with test_tabs
@@ -25,7 +25,8 @@ test "the siren's ring closes in on the nose, and its button waits for it to rec
 test "the siren sounds by a key, a second finger or the mouse, and doesn't drop a haul" {
   set_time_limit(5m)
   tab = open_game(1300, 840)
-  use_while_hauling(tab, "Siren", "s")
+  (hauler, presser) = each(haulers_and_pressers)
+  use_while_hauling(tab, "Siren", hauler, presser)
   expect tab.is_disabled("Siren")
 }
 
@@ -34,9 +35,9 @@ test "a press on the Siren button that came too soon is none, and Enter then sou
   tab = open_game()
   tab.press("s")
   wait(19s)
-  mouse_down_on(tab, "Siren")
+  push_down(tab, "Siren", :mouse)
   wait(2s)
-  tab.pointer_up()
+  let_up(tab, "Siren", :mouse)
   wait(200ms)
   expect tab.is_enabled("Siren")
   tab.press_in("Siren", "enter")
@@ -47,15 +48,8 @@ test "a press on the Siren button that came too soon is none, and Enter then sou
 test "a click on the Siren button while it recharges leaves the space bar's haul going" {
   set_time_limit(4m)
   tab = open_game(1300, 840)
-  (x, y) = pixel_of(tab, vec2(64, 36))
   tab.press("s")
   wait(200ms)
-  tab_to_crowd(tab)
-  tab.key_down("space")
-  tab.key_down("right")
-  mouse_down_on(tab, "Siren")
-  tab.pointer_up()
-  wait(900ms)
-  draw_frame(tab)
-  expect tab.is_disabled("Siren") and has_ring_at(tab, x + 120, y)
+  use_while_hauling(tab, "Siren", :space, :mouse)
+  expect tab.is_disabled("Siren")
 }

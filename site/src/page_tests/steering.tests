@@ -3,7 +3,7 @@ import shading { vec2 }
 import test_tabs { BrowserTab, css, wait }
 import ../grid { Heading, Spot }
 import ./helpers/canvas { color_of, draw_frame, is_amber, is_green, is_red }
-import ./helpers/playing { haul, mouse_down_on, use_while_hauling }
+import ./helpers/playing { haul, haulers_and_pressers, let_up, push_down, use_while_hauling }
 import ./helpers/screen { advice, button_for, is_on, open_game, score, shown_heading }
 
 with test_tabs
@@ -33,17 +33,18 @@ test "the keys and the buttons steer, which starts neither the clock nor the aut
 test "steering by a key, a second finger or the mouse doesn't drop a haul" {
   set_time_limit(5m)
   tab = open_game(1300, 840)
-  use_while_hauling(tab, "Right", "e")
+  (hauler, presser) = each(haulers_and_pressers)
+  use_while_hauling(tab, "Right", hauler, presser)
   expect shown_heading(tab) == ["Right"]
 }
 
 test "letting go of a steering button doesn't undo a later change of heading" {
   set_time_limit(4m)
   tab = open_game()
-  mouse_down_on(tab, "Left")
+  push_down(tab, "Left", :mouse)
   wait(200ms)
   tab.press("w")
-  tab.pointer_up()
+  let_up(tab, "Left", :mouse)
   wait(200ms)
   expect shown_heading(tab) == ["Ahead"]
 }

@@ -14,28 +14,36 @@ pub fn tab_to_crowd(tab: BrowserTab) { tab.press_in("How it works", "tab") }
 
 // ## Pressing
 
-pub type Presser = mouse | finger | enter | space
+// What works a button. Enter and the space bar give it the focus first, and its shortcut doesn't.
+pub type Presser = mouse | finger | enter | space | shortcut
 
-// Unlike `click`, this doesn't refuse a button that's recharging.
-pub fn mouse_down_on(tab: BrowserTab, button: Str) {
-  tab.point_at(button, 10, 10)
-  tab.pointer_down()
+table shortcut_for(button: Str) -> Str {
+  "Siren" => "s"
+  "Horn"  => "h"
+  "Ahead" => "w"
+  "Left"  => "q"
+  "Right" => "e"
+  "Back"  => "x"
+  else    => panic("a haul has no need of that button")
 }
 
+// Unlike `click`, this doesn't refuse a button that's recharging.
 pub fn push_down(tab: BrowserTab, button: Str, presser: Presser) {
   match presser {
-    :mouse => mouse_down_on(tab, button)
+    :mouse => {
+      tab.point_at(button, 10, 10)
+      tab.pointer_down()
+    }
     :finger => tab.finger_down(button, 10, 10, finger: 2)
     :enter | :space => {
       tab.focus(button)
       tab.key_down(presser.name)
     }
+    :shortcut => tab.key_down(shortcut_for(button))
   }
-
-  wait(100ms)
 }
 
-pub fn let_up(tab: BrowserTab, presser: Presser) {
+pub fn let_up(tab: BrowserTab, button: Str, presser: Presser) {
   match presser {
     :mouse => tab.pointer_up()
     :finger => tab.finger_up(finger: 2)
@@ -43,16 +51,15 @@ pub fn let_up(tab: BrowserTab, presser: Presser) {
       tab.key_repeat(presser.name)
       tab.key_up(presser.name)
     }
+    :shortcut => tab.key_up(shortcut_for(button))
   }
-
-  wait(100ms)
 }
 
-// Begins a haul to the right from the middle of the field, and meanwhile works one control.
-pub fn use_while_hauling(tab: BrowserTab, button: Str, key: Str) {
+// Begins a haul to the right from the middle of the field, by a finger or else by the space bar.
+// Meanwhile it works one button, and expects the haul to go on.
+pub fn use_while_hauling(tab: BrowserTab, button: Str, hauler: Presser, presser: Presser) {
   (x, y) = pixel_of(tab, vec2(64, 36))
-  (hauls_by, uses_by) = each(("finger", "key"), ("finger", "finger"), ("space", "mouse"))
-  if hauls_by == "finger" {
+  if hauler == :finger {
     tab.finger_down(css("canvas"), x, y)
     wait(200ms)
     tab.finger_move(css("canvas"), x + 400, y)
@@ -62,20 +69,18 @@ pub fn use_while_hauling(tab: BrowserTab, button: Str, key: Str) {
     tab.key_down("right")
   }
 
-  match uses_by {
-    "key" => tab.press(key)
-    "finger" => {
-      tab.finger_down(button, 10, 10, finger: 2)
-      tab.finger_up(finger: 2)
-    }
-    else => tab.click(button)
-  }
+  push_down(tab, button, presser)
+  let_up(tab, button, presser)
 
   // A hand that had let go would have jumped ahead or stopped. This one has gone 12 cells.
   wait(900ms)
   draw_frame(tab)
   expect has_ring_at(tab, x + 120, y)
 }
+
+pub const haulers_and_pressers: List<(Presser, Presser)> = [
+  (:finger, :shortcut), (:finger, :finger), (:space, :mouse),
+]
 
 // ## Crossing
 
