@@ -1,8 +1,10 @@
 // How the page fits its window.
 import random
+import shading { vec2 }
 import test_tabs { BoundingBox, BrowserTab, css, wait }
 import ../district { District }
 import ../status
+import ./helpers/canvas { pixel_in }
 import ./helpers/playing { arrive }
 import ./helpers/screen { advice, open_game, score, shown_district }
 
@@ -141,12 +143,12 @@ test "in any supported window, the longest advice can be read to its end" {
 // The part of the window that has the bay and the hospital, which is from column 104 to the end of
 // the field, and ten rows to each side of its middle.
 fn bay_and_hospital(canvas: BoundingBox) -> BoundingBox {
-  (x, y) = (canvas.x + canvas.width / 2, canvas.y + canvas.height / 2)
-  cell = min(max(canvas.width, canvas.height) / 130, min(canvas.width, canvas.height) / 74)
-  if canvas.height > canvas.width {
-    BoundingBox { x: x - 10 * cell, y: y - 64 * cell, width: 20 * cell, height: 24 * cell }
-  } else {
-    BoundingBox { x: x + 40 * cell, y: y - 10 * cell, width: 24 * cell, height: 20 * cell }
+  ((x, y), (far_x, far_y)) = (pixel_in(canvas, vec2(104, 26)), pixel_in(canvas, vec2(128, 46)))
+  BoundingBox {
+    x: canvas.x + x,
+    y: canvas.y + min(y, far_y),
+    width: far_x - x,
+    height: (far_y - y).abs(),
   }
 }
 

@@ -4,8 +4,8 @@ import test_tabs { css, wait }
 import ../grid { Spot }
 import ../round { Round }
 import ./helpers/canvas {
-  color_of, draw_frame, is_dark, is_far_from, is_fiery, is_green, is_icy, is_red, is_watery,
-  is_white, tiles_aged,
+  cell_size, color_of, draw_frame, is_dark, is_far_from, is_fiery, is_green, is_icy, is_red,
+  is_watery, is_white, tiles_aged,
 }
 import ./helpers/screen { open_game, score }
 
@@ -106,9 +106,9 @@ test "a close-up enlarges the ambulance" {
   wait(2s)
   draw_frame(tab)
 
-  // The canvas now spans 42% of 130 cells, and the cross is 8 cells from its left edge.
+  // The canvas now spans 42% as many cells, and the cross is 8 of them from its left edge.
   canvas = tab.bounding_box(css("canvas"))
-  expect is_red(tab.color_at(css("canvas"), canvas.width * 8 / 54.6, canvas.height / 2))
+  expect is_red(tab.color_at(css("canvas"), 8 * cell_size(canvas) / 0.42, canvas.height / 2))
 }
 
 test "on a phone the ambulance drives upward, and the controls fit" {
@@ -117,9 +117,8 @@ test "on a phone the ambulance drives upward, and the controls fit" {
   draw_frame(tab)
 
   canvas = tab.bounding_box(css("canvas"))
-  cell = min(canvas.height / 130, canvas.width / 74)
-  expect is_red(tab.color_at(css("canvas"), 185, canvas.height / 2 + 57 * cell))
-  expect is_green(tab.color_at(css("canvas"), 185, canvas.height / 2 - 59.5 * cell))
+  expect canvas.height > canvas.width
+  expect is_red(color_of(tab, vec2(7, 36))) and is_green(color_of(tab, vec2(123.5, 36)))
   expect tab.bounding_boxes(css("button")).all(box => box.x + box.width <= 370)
 
   tab.finger_down(css("canvas"), 185, 300)

@@ -109,12 +109,8 @@ test "heading right, the lamps are below on a wide screen, and to the right on a
   draw_frame(tab)
 
   canvas = tab.bounding_box(css("canvas"))
-  lamps = List.filled_by(9, k => {
-    (along, aside) = ((F64(k) + 4.5 - 64) * 10, 25.0)
-    (x, y) = if is_tall { (aside, -along) } else { (along, aside) }
-    tab.color_at(css("canvas"), canvas.width / 2 + x, canvas.height / 2 + y)
-  })
-
+  expect (canvas.height > canvas.width) == is_tall
+  lamps = List.filled_by(9, k => color_of(tab, Spot { x: 4 + k, y: 38 }.center()))
   expect lamps.all(color => is_red(color) or is_green(color))
   expect arrow_on(tab, "Right") == if is_tall { "right" } else { "down" }
 }

@@ -1,6 +1,6 @@
 // Finds places on the canvas, and looks at what is drawn there.
 import shading { Vec2 }
-import test_tabs { BrowserTab, TestColor, css, wait }
+import test_tabs { BoundingBox, BrowserTab, TestColor, css, wait }
 import ../../grid { Spot, cell_count }
 import ../../round { Round }
 
@@ -10,11 +10,20 @@ pub fn draw_frame(tab: BrowserTab) {
   tab.set_gpu_drawing(false)
 }
 
-// Where a point of the field is on a wide canvas, which shows it all and a cell more on each side.
+// In pixels. But for a close-up, the canvas shows the whole field and a cell more on each side.
+pub fn cell_size(canvas: BoundingBox) -> F64 {
+  min(max(canvas.width, canvas.height) / 130, min(canvas.width, canvas.height) / 74)
+}
+
+// Where a point of the field is, from the canvas's top left. The ambulance drives up a tall canvas.
+pub fn pixel_in(canvas: BoundingBox, at: Vec2) -> (F64, F64) {
+  (along, aside) = ((F64(at.x) - 64) * cell_size(canvas), (F64(at.y) - 36) * cell_size(canvas))
+  (x, y) = if canvas.height > canvas.width { (aside, -along) } else { (along, aside) }
+  (canvas.width / 2 + x, canvas.height / 2 + y)
+}
+
 pub fn pixel_of(tab: BrowserTab, at: Vec2) -> (F64, F64) {
-  canvas = tab.bounding_box(css("canvas"))
-  scale = min(canvas.width / 130, canvas.height / 74)
-  (canvas.width / 2 + (F64(at.x) - 64) * scale, canvas.height / 2 + (F64(at.y) - 36) * scale)
+  pixel_in(tab.bounding_box(css("canvas")), at)
 }
 
 pub fn color_of(tab: BrowserTab, at: Vec2) -> TestColor {
