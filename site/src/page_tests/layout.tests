@@ -67,32 +67,38 @@ fn score_and_controls(tab: BrowserTab) -> List<BoundingBox> {
   tab.bounding_boxes(css(".score div, select, header button, footer button"))
 }
 
+fn is_above(box: BoundingBox, other: BoundingBox) -> Bool { box.y + box.height <= other.y }
+
+// Whether a box is wholly to the left of another, or wholly above it.
+fn comes_before(box: BoundingBox, other: BoundingBox) -> Bool {
+  box.x + box.width <= other.x or is_above(box, other)
+}
+
 fn expect_controls_fit(tab: BrowserTab, window: BoundingBox, has_touch_screen: Bool, names: F64) {
   expect tab.bounding_box("District").width >= names
 
   (canvas, boxes) = (tab.bounding_box(css("canvas")), score_and_controls(tab))
   for k, box in boxes {
-    expect is_within(box, window) and not box.overlaps(canvas)
-    expect not boxes[..k].any(other => other.overlaps(box))
+    expect is_within(box, window) and (is_above(box, canvas) or is_above(canvas, box))
+    expect boxes[..k].all(earlier => comes_before(earlier, box))
   }
 
   buttons = tab.bounding_boxes(css("header button, footer button"))
   (width, height) = if has_touch_screen { (43.4, 44.0) } else { (32.0, 32.0) }
   expect buttons.size == 10 and buttons.all(it => it.width >= width and it.height >= height)
+  expect buttons[6..].all(steering => is_above(canvas, steering))
   if window.width <= 600 { expect buttons[6..].all(steering => steering.width >= 64) }
 }
 
-test "on a phone, every button is in view, and covers none of the field or another control" {
+test "with a mouse, every button is in view, and covers none of the field or another control" {
   set_time_limit(4m)
-  (width, height) = each((390, 800), (320, 640), (667, 375))
-  tab = open_game(width, height)
-  (canvas, boxes) = (tab.bounding_box(css("canvas")), tab.bounding_boxes(css("select, button")))
-  expect boxes.size == 11 and tab.is_visible("Horn")
-  for k, box in boxes {
-    expect box.x >= 0 and box.x + box.width <= F64(width) and box.width >= 32
-    expect box.y >= 0 and box.y + box.height <= F64(height)
-    expect box.y + box.height <= canvas.y or box.y >= canvas.y + canvas.height
-    expect boxes[..k].all(it => it.x + it.width <= box.x or it.y + it.height <= box.y)
+  tab = open_game()
+  names = width_of_names(tab)
+  for (width, height) in [
+    (320, 640), (370, 800), (390, 800), (667, 375), (820, 1180), (1300, 840),
+  ] {
+    expect_controls_fit(tab, resize_window(tab, width, height), false, names)
+    expect tab.count(css("select, button")) == 11 and tab.is_visible("Horn")
   }
 }
 

@@ -62,7 +62,7 @@ fn arrow_on(tab: BrowserTab, button: Str) -> Text {
   }
 }
 
-test "the buttons' arrows follow the screen's shape, and the buttons cover none of the field" {
+test "the buttons' arrows follow the screen's shape" {
   set_time_limit(4m)
   tab = open_game()
   (wide, tall) = ("right down left up", "up right down left")
@@ -75,10 +75,6 @@ test "the buttons' arrows follow the screen's shape, and the buttons cover none 
     tab.resize(width, height)
     wait(200ms)
     expect Heading.all.map(heading => arrow_on(tab, button_for(heading))).join(" ") == arrows
-    canvas = tab.bounding_box(css("canvas"))
-    for box in tab.bounding_boxes(css(".steering button")) {
-      expect box.y >= canvas.y + canvas.height and box.y + box.height <= F64(height)
-    }
   }
 }
 
