@@ -2,8 +2,8 @@
 import shading { vec2 }
 import test_tabs { BrowserTab, css, wait }
 import ./helpers/canvas { color_of, draw_frame, is_green }
-import ./helpers/playing { haul_round, nose, point_to }
-import ./helpers/screen { is_on, open_game, score, shown_district, shown_heading, to_go }
+import ./helpers/playing { expect_crossing_by_hand_sets_best, point_to, wait_for_arrival }
+import ./helpers/screen { is_on, open_game, score, shown_district, shown_heading }
 
 with test_tabs
 
@@ -11,7 +11,7 @@ test "the autopilot gets through, green waves greet it, and the next district is
   set_time_limit(8m)
   tab = open_game()
   tab.click("Autopilot")
-  while score(tab)[0] != "0" { wait(500ms) }
+  wait_for_arrival(tab)
   draw_frame(tab)
 
   // A wave is 30 cells from the next, so one of them is somewhere on this line.
@@ -108,13 +108,7 @@ test "R stops a self-started autopilot, and a crossing by hand then sets a best 
   expect not is_on(tab, "Autopilot") and score(tab) == ["101", "0:00"]
   wait(15s)
   expect not is_on(tab, "Autopilot")
-
-  while nose(tab) < 114 { haul_round(tab) }
-  time = score(tab)[1]
-  expect tab.is_visible("That’s your best here.")
-  tab.reload()
-  wait(200ms)
-  expect score(tab) == ["101", "0:00", time]
+  expect_crossing_by_hand_sets_best(tab)
 }
 
 test "N stops a self-started autopilot, and so does the button on its arrival card" {
@@ -123,7 +117,7 @@ test "N stops a self-started autopilot, and so does the button on its arrival ca
   if each(true, false) {
     tab.press("n")
   } else {
-    while to_go(tab) > 0 { wait(500ms) }
+    wait_for_arrival(tab)
     tab.click("On to Festival Park")
   }
 

@@ -3,7 +3,7 @@ import shading { vec2 }
 import test_tabs { BrowserTab, wait }
 import ../field { ambulance_at }
 import ../grid { Heading, Spot }
-import ./helpers/playing { haul_round, nose, point_to }
+import ./helpers/playing { expect_crossing_by_hand_sets_best, point_to }
 import ./helpers/screen { button_for, open_game, score, shown_heading, to_go }
 
 with test_tabs
@@ -42,14 +42,7 @@ test "a best time from before steering is shown only if the district is as it wa
 
 test "a person can get through, and their time is kept after a reload" {
   set_time_limit(8m)
-  tab = open_game()
-  while nose(tab) < 114 { haul_round(tab) }
-  time = score(tab)[1]
-  expect tab.is_visible("That’s your best here.")
-
-  tab.reload()
-  wait(200ms)
-  expect score(tab) == ["101", "0:00", time]
+  expect_crossing_by_hand_sets_best(open_game())
 }
 
 // Steers, and hauls the gaps from the opposite side round to the lamps until it's made this many

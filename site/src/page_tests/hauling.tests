@@ -5,7 +5,7 @@ import ../round { Round }
 import ./helpers/canvas {
   color_of, draw_frame, has_ring_at, is_far_from, is_fiery, is_red, pixel_of, tiles_aged,
 }
-import ./helpers/playing { nose, point_to, tab_to_crowd }
+import ./helpers/playing { nose_on_straight_course, point_to, tab_to_crowd }
 import ./helpers/screen { advice, is_on, open_game, score }
 
 with test_tabs
@@ -22,8 +22,9 @@ test "gaps that are dragged to the nose move the ambulance, and the census stays
   wait(8500ms)
   draw_frame(tab)
 
-  expect nose(tab) >= 16 and score(tab)[1] == "0:08"
-  expect is_red(color_of(tab, vec2(nose(tab) - 6, 36)))
+  nose = nose_on_straight_course(tab)
+  expect nose >= 16 and score(tab)[1] == "0:08"
+  expect is_red(color_of(tab, vec2(nose - 6, 36)))
   expect tab.texts(css(".census")) == ["8,474 tiles · 334 gaps · at most 6 neighbors"]
   expect advice(tab).contains("come out on the far side")
 
@@ -185,7 +186,7 @@ test "gaps can be hauled to the nose with the keyboard alone" {
   tab.key_down("space")
   hold_arrow(tab, "left", 5800ms)
   wait(3s)
-  expect nose(tab) >= 16 and score(tab)[1] == "0:08"
+  expect nose_on_straight_course(tab) >= 16 and score(tab)[1] == "0:08"
 }
 
 test "each arrow takes the hand its own way on the screen, even when the picture is turned" {

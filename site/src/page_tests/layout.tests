@@ -5,7 +5,7 @@ import test_tabs { BoundingBox, BrowserTab, css, wait }
 import ../district { District }
 import ../status
 import ./helpers/canvas { pixel_in }
-import ./helpers/playing { arrive }
+import ./helpers/playing { cross_by_autopilot }
 import ./helpers/screen { advice, open_game, score, shown_district }
 
 with test_tabs
@@ -170,7 +170,7 @@ fn expect_card_fits(tab: BrowserTab, window: BoundingBox) {
 test "on a phone, the arrival card is in view, and covers neither the ambulance nor a control" {
   set_time_limit(10m)
   tab = open_game(has_touch_screen: true)
-  arrive(tab)
+  cross_by_autopilot(tab)
   for has_best in [false, true] {
     set_best_times(tab, has_best)
     for (width, height) in [
@@ -194,7 +194,7 @@ test "in any supported window, the arrival card is in view, and covers nothing t
   tab = open_game(has_touch_screen: has_touch_screen)
   tab.type("District", "Three Bridges")
   names = width_of_names(tab)
-  arrive(tab)
+  cross_by_autopilot(tab)
   onward_height = tab.bounding_box("On to The Colonnade").height
   for has_best in [false, true] {
     set_best_times(tab, has_best)

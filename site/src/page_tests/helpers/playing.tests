@@ -2,7 +2,7 @@
 import shading { Vec2, vec2 }
 import test_tabs { BrowserTab, css, wait }
 import ./canvas { draw_frame, has_ring_at, pixel_of }
-import ./screen { to_go }
+import ./screen { score, to_go }
 
 pub fn point_to(tab: BrowserTab, at: Vec2) {
   (x, y) = pixel_of(tab, at)
@@ -96,11 +96,13 @@ pub fn haul(tab: BrowserTab, stops: [Vec2], time_for_each: Duration) {
   wait(100ms)
 }
 
-pub fn nose(tab: BrowserTab) -> F32 { F32(114 - to_go(tab)) }
+// The column just ahead of the ambulance. It's worked out from "To go", so it's right only on a
+// straight course, and only while the ambulance keeps to its lane.
+pub fn nose_on_straight_course(tab: BrowserTab) -> F32 { F32(114 - to_go(tab)) }
 
 // Sounds the siren, and hauls the gaps from behind the ambulance round to its nose.
-pub fn haul_round(tab: BrowserTab) {
-  x = nose(tab)
+fn haul_round(tab: BrowserTab) {
+  x = nose_on_straight_course(tab)
   tab.press("s")
   haul(
     tab,
@@ -109,10 +111,29 @@ pub fn haul_round(tab: BrowserTab) {
   )
 }
 
-// Has the autopilot finish the round, and then keeps it from going on to the next.
-pub fn arrive(tab: BrowserTab) {
-  tab.press("a")
+pub fn cross_straight_course_by_hand(tab: BrowserTab) {
+  while to_go(tab) > 0 { haul_round(tab) }
+}
+
+// Crosses Night Market, where there has to be no faster time yet.
+pub fn expect_crossing_by_hand_sets_best(tab: BrowserTab) {
+  cross_straight_course_by_hand(tab)
+  time = score(tab)[1]
+  expect tab.is_visible("That’s your best here.")
+
+  tab.reload()
+  wait(200ms)
+  expect score(tab) == ["101", "0:00", time]
+}
+
+pub fn wait_for_arrival(tab: BrowserTab) {
   while to_go(tab) > 0 { wait(500ms) }
+}
+
+// Has the autopilot finish the round, and then keeps it from going on to the next.
+pub fn cross_by_autopilot(tab: BrowserTab) {
+  tab.press("a")
+  wait_for_arrival(tab)
   tab.press("a")
   wait(1s)
 }
