@@ -1,6 +1,7 @@
 import shading { vec2 }
 import test_tabs { BrowserTab, css, open_tab, wait }
 import ./page_tests/helpers/canvas { color_of, draw_frame, is_dark }
+import ./page_tests/helpers/playing { cross_by_autopilot, tab_to_crowd, wait_for_arrival }
 import ./page_tests/helpers/screen {
   advice, button_for, is_on, open_game, score, shown_district, shown_heading,
 }
@@ -73,6 +74,34 @@ test "every district shows its own census, and its limit both there and in the h
   }
 }
 
+test "the advice follows the round, from the first horn to arrival" {
+  set_time_limit(8m)
+  tab = open_game()
+  tab.press("h")
+  wait(200ms)
+  expect advice(tab) == "Bring gaps to the lamps, until all of them are green."
+  tab.press("a")
+  wait(200ms)
+  expect advice(tab) == "The autopilot is driving. Press on the crowd to take over."
+  wait_for_arrival(tab)
+  expect advice(tab) == "The ambulance got through."
+}
+
+test "the last district's card waits, with the siren disabled, and leads back to the first" {
+  set_time_limit(10m)
+  tab = open_game()
+  tab.type("District", "Cooling Glass")
+  cross_by_autopilot(tab)
+  expect tab.is_visible("On to Night Market")
+  wait(25s)
+  expect tab.is_disabled("Siren")
+
+  tab.click("On to Night Market")
+  wait(200ms)
+  expect shown_district(tab) == :market and score(tab) == ["101", "0:00"]
+  expect tab.is_enabled("Siren")
+}
+
 test "after a district is chosen from the list, N goes to the one after it" {
   set_time_limit(4m)
   tab = open_game()
@@ -125,4 +154,14 @@ test "every shortcut acts once, wherever the focus is and however long it's held
       }
     }
   }
+}
+
+test "a key that's pressed with Ctrl or Alt is left to the browser" {
+  set_time_limit(4m)
+  tab = open_game()
+  tab_to_crowd(tab)
+  for keys in ["ctrl+space", "ctrl+a", "alt+n"] { tab.press(keys) }
+  wait(1500ms)
+  expect shown_district(tab) == :market and score(tab) == ["101", "0:00"]
+  expect not is_on(tab, "Autopilot")
 }

@@ -1,9 +1,11 @@
 // The best times that the browser keeps.
 import shading { vec2 }
-import test_tabs { BrowserTab, wait }
+import test_tabs { BrowserTab, css, wait }
 import ../field { ambulance_at }
 import ../grid { Heading, Spot }
-import ./helpers/playing { expect_crossing_by_hand_sets_best, point_to }
+import ./helpers/playing {
+  cross_straight_course_by_hand, expect_crossing_by_hand_sets_best, point_to,
+}
 import ./helpers/screen { button_for, open_game, score, shown_heading, to_go }
 
 with test_tabs
@@ -43,6 +45,29 @@ test "a best time from before steering is shown only if the district is as it wa
 test "a person can get through, and their time is kept after a reload" {
   set_time_limit(8m)
   expect_crossing_by_hand_sets_best(open_game())
+}
+
+test "a slower crossing isn't called the best, and leaves the best time as it was" {
+  set_time_limit(8m)
+  tab = open_game()
+  tab.store(:local, "best-times", `{"by_district":{"market":30}}`)
+  cross_straight_course_by_hand(tab)
+  expect tab.texts(css(".arrival > *")) == ["Through in {score(tab)[1]}", "On to Festival Park"]
+  expect score(tab)[2] == "0:30"
+
+  tab.reload()
+  wait(200ms)
+  expect score(tab) == ["101", "0:00", "0:30"]
+}
+
+test "best times that were cut short are set aside, and a new one is kept" {
+  set_time_limit(8m)
+  tab = open_game()
+  tab.store(:local, "best-times", `{"by_district":{"market":7`)
+  tab.reload()
+  wait(200ms)
+  expect score(tab) == ["101", "0:00"]
+  expect_crossing_by_hand_sets_best(tab)
 }
 
 // Steers, and hauls the gaps from the opposite side round to the lamps until it's made this many

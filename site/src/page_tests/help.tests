@@ -1,6 +1,6 @@
 // The help, and what waits while it is open.
 import test_tabs { css, wait }
-import ./helpers/screen { open_game, score, shown_heading }
+import ./helpers/screen { is_on, open_game, score, shown_district, shown_heading }
 
 with test_tabs
 
@@ -50,4 +50,36 @@ test "H does nothing while the help is open, or when it closes" {
   tab.click("Back to the crowd")
   wait(1500ms)
   expect tab.is_enabled("Horn") and score(tab)[1] == "0:00"
+}
+
+test "S, N, A, Z and R do nothing while the help is open, or when it closes" {
+  set_time_limit(4m)
+  tab = open_game()
+  for key in ["?", "s", "n", "a", "z", "escape"] { tab.press(key) }
+  wait(1s)
+  expect shown_district(tab) == :market and score(tab) == ["101", "0:00"]
+  expect tab.is_enabled("Siren") and not is_on(tab, "Autopilot") and not is_on(tab, "Close-up")
+
+  tab.press("s")
+  wait(1500ms)
+  for key in ["?", "r", "escape"] { tab.press(key) }
+  wait(200ms)
+  expect score(tab)[1] == "0:01" and tab.is_disabled("Siren")
+  wait(1s)
+  expect score(tab)[1] == "0:02"
+}
+
+test "no shortcut works while the help is open, even once Tab has taken the focus out of it" {
+  set_time_limit(4m)
+  tab = open_game()
+
+  // Only a real browser lets the focus out, and measuring moves the test to one.
+  _ = tab.bounding_box(css("canvas"))
+  for key in ["?", "tab", "tab"] { tab.press(key) }
+  expect tab.is_visible(css("dialog")) and tab.count(css("dialog:focus-within")) == 0
+  for key in ["q", "h", "s", "z"] { tab.press(key) }
+  tab.click("Back to the crowd")
+  wait(200ms)
+  expect shown_heading(tab) == ["Ahead"] and not is_on(tab, "Close-up")
+  expect tab.is_enabled("Horn") and tab.is_enabled("Siren")
 }

@@ -1,31 +1,25 @@
 // The horn, by its key and its button.
 import shading { Vec2, vec2 }
-import test_tabs { BrowserTab, css, wait }
+import test_tabs { css, wait }
 import ./helpers/canvas { color_of, draw_frame, is_white }
 import ./helpers/playing {
   haulers_and_pressers, let_up, push_down, tab_to_crowd, use_while_hauling,
 }
-import ./helpers/screen { is_on, open_game, score, shown_heading }
+import ./helpers/screen { is_on, open_game, percent_filled, score, shown_heading }
 
 with test_tabs
-
-// How much of its button is filled, in percent.
-fn horn_charge(tab: BrowserTab) -> Int {
-  style = tab.attribute("Horn", "style") else ""
-  (style.cut(':').1 else "").cut('%').0.trim().to_int() else panic("the button shows no charge")
-}
 
 test "H starts the clock, does nothing while the horn recharges, and keeps the autopilot off" {
   set_time_limit(4m)
   tab = open_game()
-  expect tab.is_enabled("Horn") and horn_charge(tab) == 100
+  expect tab.is_enabled("Horn") and percent_filled(tab, "Horn") == 100
   tab.press("h")
   wait(1s)
-  expect tab.is_disabled("Horn") and horn_charge(tab) == 50 and tab.is_enabled("Siren")
+  expect tab.is_disabled("Horn") and percent_filled(tab, "Horn") == 50 and tab.is_enabled("Siren")
 
   tab.press("h")
   wait(900ms)
-  expect tab.is_disabled("Horn") and horn_charge(tab) == 95 and score(tab)[1] == "0:01"
+  expect tab.is_disabled("Horn") and percent_filled(tab, "Horn") == 95 and score(tab)[1] == "0:01"
   for _ in 0..11 {
     wait(100ms)
     expect tab.is_enabled("Horn")
@@ -33,7 +27,7 @@ test "H starts the clock, does nothing while the horn recharges, and keeps the a
 
   tab.press("h")
   wait(100ms)
-  expect tab.is_disabled("Horn") and horn_charge(tab) == 5
+  expect tab.is_disabled("Horn") and percent_filled(tab, "Horn") == 5
   wait(12s)
   expect not is_on(tab, "Autopilot") and score(tab)[1] == "0:15"
 

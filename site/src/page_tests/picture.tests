@@ -7,7 +7,7 @@ import ./helpers/canvas {
   cell_size, color_of, draw_frame, is_dark, is_far_from, is_fiery, is_green, is_icy, is_red,
   is_watery, is_white, tiles_aged,
 }
-import ./helpers/screen { open_game, score }
+import ./helpers/screen { is_on, open_game, score, shown_district }
 
 with test_tabs
 
@@ -109,6 +109,21 @@ test "a close-up enlarges the ambulance" {
   // The canvas now spans 42% as many cells, and the cross is 8 of them from its left edge.
   canvas = tab.bounding_box(css("canvas"))
   expect is_red(tab.color_at(css("canvas"), 8 * cell_size(canvas) / 0.42, canvas.height / 2))
+}
+
+test "the close-up stays on from round to round, but not after a reload" {
+  set_time_limit(4m)
+  tab = open_game()
+  for key in ["z", "r", "n"] {
+    tab.press(key)
+    wait(200ms)
+    expect is_on(tab, "Close-up")
+  }
+
+  expect shown_district(tab) == :park
+  tab.reload()
+  wait(200ms)
+  expect not is_on(tab, "Close-up") and shown_district(tab) == :market
 }
 
 test "on a phone the ambulance drives upward, and a finger starts the clock" {

@@ -3,7 +3,7 @@ import shading { vec2 }
 import test_tabs { wait }
 import ./helpers/canvas { color_of, draw_frame }
 import ./helpers/playing { haulers_and_pressers, let_up, push_down, use_while_hauling }
-import ./helpers/screen { open_game }
+import ./helpers/screen { open_game, percent_filled }
 
 with test_tabs
 
@@ -20,6 +20,14 @@ test "the siren's ring closes in on the nose, and its button waits for it to rec
   expect tab.is_disabled("Siren")
   wait(20s)
   expect tab.is_enabled("Siren")
+}
+
+test "ten seconds after the siren sounds, its button is half filled, and the horn's is full" {
+  set_time_limit(4m)
+  tab = open_game()
+  tab.press("s")
+  wait(10s)
+  expect percent_filled(tab, "Siren") == 50 and percent_filled(tab, "Horn") == 100
 }
 
 test "the siren sounds by a key, a second finger or the mouse, and doesn't drop a haul" {

@@ -34,6 +34,12 @@ pub fn is_on(tab: BrowserTab, button: Str) -> Bool {
   tab.attribute(button, "aria-pressed") == "true"
 }
 
+// How far the Siren or Horn button shows that it has recharged.
+pub fn percent_filled(tab: BrowserTab, button: Str) -> Int {
+  style = tab.attribute(button, "style") else ""
+  (style.cut(':').1 else "").cut('%').0.trim().to_int() else panic("the button shows no charge")
+}
+
 pub table button_for(heading: Heading) -> Text {
   :east  => "Ahead"
   :south => "Right"
