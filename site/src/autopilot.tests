@@ -1,8 +1,6 @@
 import ./district { District }
 import ./field { lifted_to }
-import ./round { Round, round_on }
-
-const tick: F32 = 1.0 / 60
+import ./round { Round, round_on, tick }
 
 // The seconds that the autopilot takes to cross, or none if it's still on its way after ten
 // minutes.

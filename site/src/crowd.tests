@@ -1,7 +1,7 @@
 import shading { vec2 }
 import ./district { District }
-import ./field { Limit, Place, lifted_to, start }
-import ./grid { Block }
+import ./field { Limit, Place, lifted_to, solid_but_for, start }
+import ./grid { Block, every_spot }
 
 fn market(seed: Int) -> Crowd { Crowd(District.market.lay_out(seed), seed) }
 
@@ -26,7 +26,7 @@ test "a pull carries gaps along with it" {
 
 test "a tile's mark goes with it, and its picture starts from where it stood" {
   (upper, lower) = (Spot { x: 60, y: 10 }, Spot { x: 60, y: 11 })
-  var crowd = Crowd(Field(6, Set(), Set.of([upper, lower])), 1)
+  var crowd = Crowd(solid_but_for([upper, lower]), 1)
   crowd.time = 3
   grain = crowd.marks[upper.toward(:east).index()].grain
   while crowd.nudge(upper, vec2(1, 1)) == upper {}
@@ -44,7 +44,7 @@ test "with no pull, every heading is as likely as the others" (heading: Heading)
 test "no pull, however hard, makes a tile hop into a crowded gap" {
   (heading, strength) = (each(Heading.all), each(0, 0.97, 1, 5))
   gaps = [Spot { x: 60, y: 10 }, Spot { x: 62, y: 10 }]
-  var crowd = Crowd(Field(6, Set(), Set.of(gaps)), 1)
+  var crowd = Crowd(solid_but_for(gaps), 1)
   pull = vec2(F32(heading.dx), F32(heading.dy)) * F32(strength)
   crowd.jostle(1, _ => Urge { vigor: 600, pull })
   expect crowd.field.gaps() == gaps and crowd.marks.all(mark => mark.moved_at == long_ago)
@@ -59,7 +59,7 @@ fn spots(cells: [(Int, Int)]) -> List<Spot> { cells.map(((x, y)) => Spot { x, y 
 
 // A district in which these blocks are all gaps, but for these tiles.
 fn cleared(district: District, blocks: [Block], tiles: [(Int, Int)]) -> Crowd {
-  (laid_out, everywhere) = (district.lay_out(1), List.filled_by(cell_count, Spot.at_index))
+  (laid_out, everywhere) = (district.lay_out(1), every_spot())
   walls = everywhere.filter(spot => laid_out.at(spot) == :wall)
   gaps = everywhere.filter(spot => if blocks.any(block => block.has(spot)) {
     not spots(tiles).has(spot)
@@ -116,26 +116,23 @@ test "heading right, the horn clears those nine lamps, and leaves the nose alone
   expect crowd.red_lamps() == 0
 }
 
-fn solid_but_for(gaps: [(Int, Int)], limit: Limit = 6) -> Crowd {
-  Crowd(Field(limit, Set(), Set.of(spots(gaps))), 1)
-}
-
 test "not even the horn puts a tile in a lone gap, or moves one that's over the limit" {
-  var crowd = solid_but_for(each([(14, 35)], [(13, 33)], [(14, 35), (15, 35), (15, 36)]))
+  gaps = spots(each([(14, 35)], [(13, 33)], [(14, 35), (15, 35), (15, 36)]))
+  var crowd = Crowd(solid_but_for(gaps), 1)
   crowd.expect_shoo([], [])
 }
 
 test "a tile on an end lamp goes sideways if the gap straight out is too crowded" {
-  var crowd = solid_but_for([(14, 37), (13, 38), (12, 38)], limit: 5)
+  var crowd = Crowd(solid_but_for(spots([(14, 37), (13, 38), (12, 38)]), limit: 5), 1)
   crowd.expect_shoo([(13, 37)], [(13, 38)])
 }
 
 // These are mirror images. In each, the end tile's step gives the one beside it room to go.
 test "tiles take one turn each, from the lowest row" {
-  var upper = solid_but_for([(12, 33), (13, 33), (14, 35)])
+  var upper = Crowd(solid_but_for(spots([(12, 33), (13, 33), (14, 35)])), 1)
   upper.expect_shoo([(13, 34), (13, 35)], [(13, 33), (14, 35)])
 
-  var lower = solid_but_for([(12, 38), (13, 38), (14, 36)])
+  var lower = Crowd(solid_but_for(spots([(12, 38), (13, 38), (14, 36)])), 1)
   lower.expect_shoo([(13, 37)], [(13, 38)])
   lower.expect_shoo([(13, 36)], [(14, 36)])
 }

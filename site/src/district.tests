@@ -1,4 +1,5 @@
 import ./field { lifted_to }
+import ./grid { every_spot }
 
 test "in the market and the glass, nothing stands in the lane, or within four cells of it" {
   district = each(District.market, District.glass)
@@ -53,8 +54,7 @@ test "no straight lane gets past the columns, even along the edges" {
 // be of no use to a person or the autopilot.
 test "a way leads to the bay from every place, and never drives up against a wall" {
   routes = each(District.all).lay_out(1).routes
-  for index in 0..cell_count {
-    place = Spot.at_index(index)
+  for place in every_spot() {
     if place == bay or not routes.course.fits(place) { continue }
     heading = routes.heading_from(place) else panic("no way leads from {place.x}, {place.y}")
     expect routes.course.fits(place.toward(heading).toward(heading))
@@ -84,8 +84,7 @@ test "each district has its own limit and share of gaps" {
 
 test "the walls stand just where the scenery is drawn" (district: District) {
   (laid, fixtures) = (district.lay_out(1), district.fixtures())
-  for index in 0..cell_count {
-    spot = Spot.at_index(index)
+  for spot in every_spot() {
     expect (laid.at(spot) == :wall) == fixtures.any(it => it.block.has(spot))
   }
 }

@@ -1,3 +1,5 @@
+import ./grid { every_spot }
+
 const corner = Spot { x: 60, y: 10 }
 
 // A solid field, but for a picture whose top left cell is at `at`. A dot is a gap, and # is a wall.
@@ -72,7 +74,7 @@ test "one tile or wall on the leading side stops the ambulance, though the other
 }
 
 test "the gaps that the ambulance drives into come out on the opposite side" (heading: Heading) {
-  var field = Field(6, Set(), Set.of(cells_along(heading)))
+  var field = solid_but_for(cells_along(heading))
   field.steer(heading)
   expect field.advance() and field.place == start.toward(heading) and field.heading == heading
   expect cells_along(heading).all(spot => field.at(spot) == :ambulance)
@@ -81,9 +83,10 @@ test "the gaps that the ambulance drives into come out on the opposite side" (he
 }
 
 // A field with no tiles at all.
-pub fn deserted(walls: [Spot] = []) -> Field {
-  Field(6, Set.of(walls), Set.of(List.filled_by(cell_count, index => Spot.at_index(index))))
-}
+pub fn deserted(walls: [Spot] = []) -> Field { Field(6, Set.of(walls), Set.of(every_spot())) }
+
+// A field that's all tiles, but for the ambulance and these gaps.
+pub fn solid_but_for(gaps: [Spot], limit: Limit = 6) -> Field { Field(limit, Set(), Set.of(gaps)) }
 
 // Returns how many moves it made before it had to stop.
 pub fn drive(edit field: Field, heading: Heading, most: Int = 200) -> Int {
@@ -95,7 +98,7 @@ pub fn drive(edit field: Field, heading: Heading, most: Int = 200) -> Int {
 
 // The same field, but for the ambulance, which has traded cells with whatever was at this place.
 pub fn lifted_to(place: Place, take field: Field) -> Field {
-  spots = List.filled_by(cell_count, index => Spot.at_index(index))
+  spots = every_spot()
   (was, now) = (ambulance_at(field.place), ambulance_at(place))
   vacated = spots.filter(it => was.has(it) and not now.has(it))
   var cells = copy field.cells

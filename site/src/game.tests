@@ -1,9 +1,8 @@
 import shading { vec2 }
 import ./field { lifted_to }
 import ./grid { Spot }
-import ./round { round_on }
+import ./round { round_on, tick }
 
-const tick: F32 = 1.0 / 60
 const hover = Touch { at: vec2(60, 10), is_pressed: false }
 const press = Touch { at: vec2(60, 10), is_pressed: true }
 

@@ -1,9 +1,10 @@
 import shading { vec2 }
 import ./crowd { stragglers }
-import ./field { Field, deserted, drive, start }
-import ./grid { Block, Spot }
+import ./field { Field, deserted, drive, solid_but_for, start }
+import ./grid { Spot }
 
-const tick: F32 = 1.0 / 60
+// One of the game's steps, in seconds.
+pub const tick: F32 = 1.0 / 60
 
 fn Round.hold(edit self, touch: Touch?, seconds: Int) {
   for _ in 0..seconds * 60 { @step(touch, tick) }
@@ -126,19 +127,15 @@ pub fn round_on(take field: Field, district: District = :market) -> Round {
   Round { district, crowd: Crowd(field, 1), shown_center, has_begun }
 }
 
-// A solid crowd but for these gaps. It's under the park's limit, where a line of gaps is frozen.
-fn round_with_gaps(gaps: Block) -> Round {
-  spots = List.filled_by(grid.cell_count, index => Spot.at_index(index)).filter(it => gaps.has(it))
-  round_on(Field(5, Set(), Set.of(spots)), district: :park)
-}
-
+// Under the park's limit, a line of gaps is frozen.
 test "heading left, eight gaps of nine aren't enough, and the ninth moves the ambulance" {
-  var short = round_with_gaps(Block { left: 4, top: 33, right: 12, bottom: 34 })
+  left = List.filled_by(9, k => Spot { x: 4 + k, y: 33 })
+  var short = round_on(solid_but_for(left[..8], limit: 5), district: :park)
   short.steer(:north)
   short.step(none, tick)
   expect short.crowd.field.place == start and short.crowd.field.moves_to_go() == 101
 
-  var round = round_with_gaps(Block { left: 4, top: 33, right: 13, bottom: 34 })
+  var round = round_on(solid_but_for(left, limit: 5), district: :park)
   tiles = round.crowd.field.count(:tile)
   round.steer(:north)
   round.step(none, tick)
@@ -212,7 +209,7 @@ test "the horn clears the lamps and starts the clock, and the ambulance moves at
 }
 
 test "the horn takes two seconds to recharge, though nothing moved, however old the round is" {
-  var round = round_on(Field(6, Set(), Set()))
+  var round = round_on(solid_but_for([]))
   round.step(none, each(0, 30, 3600, 365 * 86_400))
   round.sound_horn()
   for _ in 0..120 {

@@ -1,8 +1,8 @@
 import random
-import ./grid { Block }
+import ./grid { Block, every_spot }
 
 fn course_with(blocks: [Block], length: Int = 3, breadth: Int = 2) -> Course {
-  walls = List.filled_by(cell_count, index => blocks.any(it => it.has(Spot.at_index(index))))
+  walls = every_spot().map(spot => blocks.any(it => it.has(spot)))
   Course { walls, length, breadth }
 }
 
@@ -43,7 +43,7 @@ test "no way leads to a goal that's in a wall" {
 
 // Shortens each place's way by way of its neighbors, until none can be.
 fn plain_moves(blocks: [Block]) -> Map<Spot, Int> {
-  places = List.filled_by(cell_count, index => Spot.at_index(index)).filter(it => {
+  places = every_spot().filter(it => {
     it.x + 3 <= grid.width and it.y + 2 <= grid.height and blocks.all(wall => {
       it.x + 3 <= wall.left or wall.right <= it.x or it.y + 2 <= wall.top or wall.bottom <= it.y
     })
@@ -73,8 +73,7 @@ test "among random walls, the moves agree with a plain search, and a way takes t
   })
 
   (routes, expected) = (Routes(course_with(blocks), goal), plain_moves(blocks))
-  for index in 0..cell_count {
-    place = Spot.at_index(index)
+  for index, place in every_spot() {
     expect routes.moves_from(place) == expected.get(place)
     if index % 50 == 0 and expected.get(place) is some(moves) {
       way = routes.way_from(place)

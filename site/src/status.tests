@@ -3,7 +3,7 @@ import ./field { Field, deserted, drive }
 import ./game { game_on }
 import ./grid { Spot }
 import ./hand { Touch }
-import ./round { Round, round_on }
+import ./round { Round, round_on, tick }
 
 fn status_on(take field: Field, district: District = :market) -> Status {
   Status.of(game_on(round_on(field, district)))
@@ -36,10 +36,10 @@ fn haul_round(edit round: Round) {
   round.sound_siren()
   for (ahead, y) in [(-11, 36), (-9, 40), (0, 40), (2, 36), (5, 36)] {
     touch = Touch { at: vec2(nose + F32(ahead), F32(y)), is_pressed: true }
-    for _ in 0..42 { round.step(touch, 1.0 / 60) }
+    for _ in 0..42 { round.step(touch, tick) }
   }
 
-  round.step(none, 1.0 / 60)
+  round.step(none, tick)
 }
 
 // In the fifth layout, a tile is still in the last column when the ambulance comes up to it.

@@ -1,9 +1,9 @@
-import ../field { ambulance_at, deserted, drive, start }
+import ../field { ambulance_at, deserted, drive, solid_but_for, start }
 import ../grid { Spot }
 
 test "heading left, there's a lamp in each of nine cells, whatever is at the nose" {
   left = List.filled_by(9, k => Spot { x: 4 + k, y: 33 })
-  var field = Field(6, Set(), Set.of(left[..8] + ambulance_at(start).side(:east)))
+  var field = solid_but_for(left[..8] + ambulance_at(start).side(:east))
   field.steer(:north)
   expect not field.advance()
   expect markers(field).map(lamp => Spot.under(lamp.center)) == left

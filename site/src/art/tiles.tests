@@ -1,7 +1,6 @@
 import ../district { District }
-import ../field { Field }
-
-const tick: F32 = 1.0 / 60
+import ../field { solid_but_for }
+import ../round { tick }
 
 // This urge cancels the crowd's own restlessness, so that time passes without a hop.
 const hush = Urge { vigor: -100 }
@@ -31,7 +30,7 @@ test "tiles still cool in a round that has been left open for a week" {
 }
 
 test "a tile's age is right, however long the round has gone on" (minutes: u32) {
-  var crowd = Crowd(Field(6, Set(), Set.of([Spot { x: 60, y: 10 }, Spot { x: 60, y: 11 }])), 1)
+  var crowd = Crowd(solid_but_for([Spot { x: 60, y: 10 }, Spot { x: 60, y: 11 }]), 1)
   crowd.jostle(F32(minutes) * 60, _ => hush)
   crowd.jostle(5, _ => Urge {})
   for _ in 0..6 { crowd.jostle(tick, _ => hush) }

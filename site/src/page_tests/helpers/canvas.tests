@@ -1,7 +1,7 @@
 // Finds places on the canvas, and looks at what is drawn there.
 import shading { Vec2 }
 import test_tabs { BoundingBox, BrowserTab, TestColor, css, wait }
-import ../../grid { Spot, cell_count }
+import ../../grid { Spot, every_spot }
 import ../../round { Round }
 
 pub fn draw_frame(tab: BrowserTab) {
@@ -67,7 +67,7 @@ pub fn is_watery(color: TestColor) -> Bool { color.r < 60 and color.b > color.g 
 
 // The spots whose tiles last moved from `least` to `most` seconds ago.
 pub fn tiles_aged(round: Round, least: F32, most: F32) -> List<Spot> {
-  List.filled_by(cell_count, index => Spot.at_index(index)).filter(spot => {
+  every_spot().filter(spot => {
     age = round.crowd.age_of(round.crowd.marks[spot.index()])
     round.crowd.field.at(spot) == :tile and least <= age <= most
   })
