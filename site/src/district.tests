@@ -61,25 +61,19 @@ test "a way leads to the bay from every place, and never drives up against a wal
   }
 }
 
-test "the market has its share of gaps, whatever the seed" {
-  laid = District.market.lay_out(each(1..4))
-
-  // The hospital takes 180 cells, the stalls 192, and the ambulance 36.
-  expect laid.count(:wall) == 372 and laid.count(:ambulance) == 36
-  expect laid.count(:gap) == 334 and laid.count(:tile) == 8474
-}
-
-// A round's first field may be any field at all, as far as the claims about moves go.
-test "each district has its own limit and share of gaps" {
-  (district, limit, walls, gaps) = each(
-    (District.market, 6, 372, 334),
-    (District.park, 5, 676, 935),
-    (District.bridges, 6, 1044, 268),
-    (District.colonnade, 5, 596, 841),
-    (District.glass, 6, 180, 207),
+// A round's first field may be any field at all, as far as the claims about moves go. Of the
+// market's walls, the hospital takes 180 cells, and the stalls 192.
+test "each district has its own limit and share of gaps, whatever the seed" {
+  (district, limit, walls, gaps, tiles) = each(
+    (District.market, 6, 372, 334, 8474),
+    (District.park, 5, 676, 935, 7569),
+    (District.bridges, 6, 1044, 268, 7868),
+    (District.colonnade, 5, 596, 841, 7743),
+    (District.glass, 6, 180, 207, 8793),
   )
-  laid = district.lay_out(each(1, 2))
-  expect laid.limit == limit and laid.count(:wall) == walls and laid.count(:gap) == gaps
+  laid = district.lay_out(each(1..4))
+  expect laid.limit == limit and laid.count(:wall) == walls and laid.count(:ambulance) == 36
+  expect laid.count(:gap) == gaps and laid.count(:tile) == tiles
 }
 
 test "the walls stand just where the scenery is drawn" (district: District) {
