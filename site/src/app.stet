@@ -1,11 +1,11 @@
-// The page: the field, with the score above it and the steering and a key to its colors below.
+// The page: the field, with the score above it and the steering and a caption below.
 import browser
 import icons { Icon }
 import widgets/shortcuts { Command }
 import widgets/tooltips
 import ./district { District }
 import ./grid { Heading }
-import ./help { ColorKey, Help }
+import ./help { ColorLegend, Help }
 import ./lens
 import ./records
 import ./session
@@ -55,7 +55,7 @@ view Page() {
       <h1>"Room to Get Through"</h1>
       if session.latest is some(now) {
         <Score now={now}/>
-        <Controls now={now}/>
+        <Toolbar now={now}/>
       }
     </header>
     <div class="field">
@@ -74,12 +74,12 @@ view Page() {
         on.blur={session.lose_keys()}
       ></canvas>
       if session.has_gpu == false { <p class="card notice">"This page needs WebGPU."</p> }
-      if session.latest is some(now) and now.cells_to_go == 0 { <Arrival now={now}/> }
+      if session.latest is some(now) and now.has_arrived() { <Arrival now={now}/> }
     </div>
     <footer>
       if session.latest is some(now) {
         <Steering now={now}/>
-        <Key now={now}/>
+        <Caption now={now}/>
       }
     </footer>
     if session.is_paused and session.latest is some(now) {
@@ -93,7 +93,7 @@ view Page() {
 
 view Score(now: Status) {
   <dl class="score">
-    <div><dt>"To go"</dt><dd>"{now.cells_to_go}"</dd></div>
+    <div><dt>"To go"</dt><dd>"{now.moves_to_go}"</dd></div>
     <div><dt>"Time"</dt><dd>{as_clock(now.seconds)}</dd></div>
     if records.best(now.district) is some(best) {
       <div><dt>"Best"</dt><dd>{as_clock(best)}</dd></div>
@@ -101,7 +101,7 @@ view Score(now: Status) {
   </dl>
 }
 
-view Controls(now: Status) {
+view Toolbar(now: Status) {
   <div class="controls">
     <select aria-label="District" value={now.district} on.change={session.give(:begin(value))}>
       for district in District.all {
@@ -117,7 +117,7 @@ view Buttons(now: Status) {
     <SoundButton
       class="siren"
       label="Siren"
-      disabled={now.cells_to_go == 0}
+      disabled={now.has_arrived()}
       is_ready={now.can_sound_siren}
       percent={now.siren_percent}
       data-tip="Sweep pockets toward the lamps"
@@ -129,7 +129,7 @@ view Buttons(now: Status) {
     <SoundButton
       class="horn"
       label="Horn"
-      disabled={now.cells_to_go == 0}
+      disabled={now.has_arrived()}
       is_ready={now.can_sound_horn}
       percent={now.horn_percent}
       data-tip="Shoo tiles off the lamps"
@@ -260,9 +260,9 @@ view Arrival(now: Status) {
   </section>
 }
 
-view Key(now: Status) {
+view Caption(now: Status) {
   <p class="advice" role="status"><span>{now.advice.text}</span></p>
-  <ColorKey/>
+  <ColorLegend/>
   <p class="census">
     "{now.tiles.with_commas()} tiles · {now.gaps.with_commas()} gaps · at most {now.district.limit} neighbors"
   </p>

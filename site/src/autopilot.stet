@@ -7,7 +7,7 @@ import ./grid { Heading, Spot, cell_count }
 import ./hand { Touch, approach }
 import ./routes { Course, Routes }
 
-// In cells a second.
+// In cells a second. It hauls a little slower than a closed hand can trail after it.
 const reaching_speed: F32 = 45
 const hauling_speed: F32 = 10
 
@@ -20,7 +20,7 @@ const patience: F32 = 0.4
 const pocket_width = 3
 
 // All that a player can do at one moment, but for the siren.
-pub data Controls { heading: Heading, touch: Touch }
+pub data Decision { heading: Heading, touch: Touch }
 
 type Errand = reaching(Vec2) | gathering | hauling | delivering(place: Spot)
 
@@ -34,7 +34,7 @@ pub fn Autopilot.new(field: Field) -> Autopilot {
   pilot
 }
 
-pub fn Autopilot.steer(edit self, field: Field, seconds: F32) -> Controls {
+pub fn Autopilot.steer(edit self, field: Field, seconds: F32) -> Decision {
   @waited += seconds
   goal = drop_point(field)
   match @errand {
@@ -56,7 +56,7 @@ pub fn Autopilot.steer(edit self, field: Field, seconds: F32) -> Controls {
   }
 
   touch = Touch { at: @at, is_pressed: @errand is not :reaching(_) }
-  Controls { heading: best_heading(field), touch }
+  Decision { heading: best_heading(field), touch }
 }
 
 fn Autopilot.begin(edit self, errand: Errand) { (@errand, @waited) = (errand, 0) }

@@ -7,9 +7,9 @@ import ./round { Round, round_on, tick }
 fn crossing_time(take round: Round) -> Int? {
   var pilot = Autopilot(round.crowd.field)
   for step in 0..600 * 60 {
-    controls = pilot.steer(round.crowd.field, tick)
-    round.steer(controls.heading)
-    round.step(controls.touch, tick)
+    decision = pilot.steer(round.crowd.field, tick)
+    round.steer(decision.heading)
+    round.step(decision.touch, tick)
     if round.crowd.field.has_arrived() { return step / 60 }
   }
 

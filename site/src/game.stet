@@ -4,7 +4,7 @@ import ./autopilot { Autopilot }
 import ./crowd { Crowd }
 import ./district { District }
 import ./grid { Heading }
-import ./hand { Touch, approach, hauling_speed }
+import ./hand { Touch, approach, trailing_speed }
 import ./round { Round }
 
 // The autopilot starts by itself if nobody has pressed or given an order by this time, and it moves
@@ -168,7 +168,10 @@ pub fn Game.step(edit self, touch: Touch?, seconds: F32) {
   claim if touch is some(persons) and persons.is_pressed {
     @round.hand.is_closed
       and if old @round.hand.is_closed and not old @is_on_autopilot() {
-        identical(@round.hand.at, approach(old @round.hand.at, persons.at, hauling_speed * seconds))
+        identical(
+          @round.hand.at,
+          approach(old @round.hand.at, persons.at, trailing_speed * seconds),
+        )
       } else {
         identical(@round.hand.at, persons.at)
       }
@@ -204,9 +207,9 @@ pub fn Game.step(edit self, touch: Touch?, seconds: F32) {
 fn Game.guiding_touch(edit self, persons: Touch?, seconds: F32) -> Touch? {
   if edit @autopilot is some(pilot) {
     if @round.has_arrived() { return none }
-    controls = pilot.steer(@round.crowd.field, seconds)
-    @round.steer(controls.heading)
-    controls.touch
+    decision = pilot.steer(@round.crowd.field, seconds)
+    @round.steer(decision.heading)
+    decision.touch
   } else {
     persons
   }

@@ -7,7 +7,7 @@ pub const reach: F32 = 8
 
 // A closed hand trails after the pointer at this many cells a second, since its gaps couldn't keep
 // up with any more.
-pub const hauling_speed: F32 = 12
+pub const trailing_speed: F32 = 12
 
 // Where a person or the autopilot is pointing, in cells.
 pub data Touch { at: Vec2, is_pressed: Bool }
@@ -26,7 +26,7 @@ pub fn Hand.follow(edit self, touch: Touch?, seconds: F32) {
   is_pressed = touch?.is_pressed == true
   @goal = touch?.at else @goal
   @at = if @is_closed and is_pressed {
-    approach(@at, @goal, hauling_speed * seconds)
+    approach(@at, @goal, trailing_speed * seconds)
   } else {
     @goal
   }

@@ -16,7 +16,7 @@ pub view Help(limit: Limit, children: view(), on.close) {
         "In a pocket, there’s room."
       </Example>
     </div>
-    <ColorKey/>
+    <ColorLegend/>
     <p>
       "Point to jiggle the crowd. Press and drag to haul a pocket along, and it gathers the lone "
       "gaps that it touches. The ambulance moves a cell when all of its lamps are green."
@@ -40,7 +40,7 @@ pub view Help(limit: Limit, children: view(), on.close) {
   </Dialog>
 }
 
-pub view ColorKey() {
+pub view ColorLegend() {
   <p class="legend">"just moved"<span class="ramp"></span>"frozen"</p>
 }
 

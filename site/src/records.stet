@@ -32,7 +32,7 @@ pub fn best(district: District) -> Int? { @saved.value.by_district.get(course_na
 
 pub fn enter(crossing: Status) {
   // Only a finished crossing counts, and not one that the autopilot helped with.
-  proved require crossing.cells_to_go == 0 and not crossing.was_helped
+  proved require crossing.has_arrived() and not crossing.was_helped
 
   @saved.change(it => it.enter(crossing.district, crossing.seconds))
 }

@@ -113,7 +113,7 @@ fn follow_arrows(lens: Lens, seconds: F32) {
   var way = Vec2.zero()
   for heading in @held_arrows { way += heading.vector() }
   if edit @pointer is some(keys) and keys.id == keyboard_id {
-    speed = if keys.is_pressed { hand.hauling_speed } else { keyboard_speed }
+    speed = if keys.is_pressed { hand.trailing_speed } else { keyboard_speed }
     moved = keys.uv + way.normalize_or_zero() * (speed * seconds) / lens.span()
     keys.uv = moved.map(shading.saturate)
   }
@@ -170,7 +170,7 @@ pub fn play(canvas: HTMLCanvasElement) {
 }
 
 fn publish(now: Status) {
-  has_just_arrived = now.cells_to_go == 0 and @latest?.cells_to_go != 0
+  has_just_arrived = now.has_arrived() and @latest?.has_arrived() != true
   if has_just_arrived and not now.was_helped { records.enter(now) }
   @latest = now
 }

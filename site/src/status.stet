@@ -19,7 +19,7 @@ pub table Advice | text: Str {
 pub data Status {
   district: District,
   heading: Heading,
-  cells_to_go: Int,
+  moves_to_go: Int,
   seconds: Size,
   tiles: Int,
   gaps: Int,
@@ -37,15 +37,15 @@ pub fn Status.of(game: Game) -> Status {
   spec played = game.round.crowd.field
   claim result.district == game.round.district and result.district.limit == played.limit
   claim result.tiles == played.count(:tile) and result.gaps == played.count(:gap)
-  claim result.heading == played.heading and played.moves_to_go() == result.cells_to_go
-  claim (result.cells_to_go == 0) == played.has_arrived()
+  claim result.heading == played.heading and played.moves_to_go() == result.moves_to_go
+  claim result.has_arrived() == played.has_arrived()
   claim result.was_helped == game.was_helped
 
   (round, crowd) = (game.round, game.round.crowd)
   Status {
     district: round.district,
     heading: crowd.field.heading,
-    cells_to_go: crowd.field.moves_to_go() else panic("every district has a way to its bay"),
+    moves_to_go: crowd.field.moves_to_go() else panic("every district has a way to its bay"),
     seconds: round.clock.floor().to_int_clamped(0, 1_000_000),
     tiles: crowd.field.count(:tile),
     gaps: crowd.field.count(:gap),
@@ -58,6 +58,8 @@ pub fn Status.of(game: Game) -> Status {
     advice: advice_for(game),
   }
 }
+
+pub fn Status.has_arrived(self) -> Bool { @moves_to_go == 0 }
 
 fn advice_for(game: Game) -> Advice {
   round = game.round

@@ -14,7 +14,7 @@ test "at the edge, or at a wall that blocks a single lamp, the advice is to stee
   (heading, to_go) = each((grid.Heading.west, 109), (grid.Heading.east, 58))
   _ = drive(edit driven, heading)
   status = status_on(driven)
-  expect status.cells_to_go == to_go and status.advice == :blocked
+  expect status.moves_to_go == to_go and status.advice == :blocked
 
   driven.steer(:north)
   expect status_on(driven).advice != :blocked
@@ -46,10 +46,10 @@ fn haul_round(edit round: Round) {
 test "driven straight through the park, the ambulance stops at the pond, and is told to steer" {
   (seed, x, to_go, advice) = each((1, 49, 68, Advice.blocked), (5, 48, 69, Advice.wedged))
   var round = Round(:park, seed)
-  expect Status.of(game_on(round)).cells_to_go == 113
+  expect Status.of(game_on(round)).moves_to_go == 113
   for _ in 0..30 { haul_round(edit round) }
 
   status = Status.of(game_on(round))
   expect round.crowd.field.place == Spot { x, y: 34 }
-  expect status.cells_to_go == to_go and status.advice == advice
+  expect status.moves_to_go == to_go and status.advice == advice
 }

@@ -68,23 +68,23 @@ pub fn Ambulance.light_at(self, point: Vec2) -> Rgb {
 }
 
 // A lamp in one of the cells that have to be empty for the ambulance to move.
-pub data Marker { center: Vec2, cell: Cell }
+pub data Lamp { center: Vec2, cell: Cell }
 
-pub fn markers(field: Field) -> List<Marker> {
+pub fn lamps(field: Field) -> List<Lamp> {
   // There's a lamp for each cell of the leading side, and it shows what's in that cell.
   claim result.size
     == if field.has_arrived() { 0 } else if field.heading is :east | :west { 4 } else { 9 }
   claim every k, lamp in result { lamp.cell == field.at(field.leading_side()[k]) }
 
   if field.has_arrived() { return [] }
-  field.leading_side().map(spot => Marker { center: spot.center(), cell: field.at(spot) })
+  field.leading_side().map(spot => Lamp { center: spot.center(), cell: field.at(spot) })
 }
 
-pub fn Marker.quad(self) -> Quad { Quad.square(@center, 0.6) }
+pub fn Lamp.quad(self) -> Quad { Quad.square(@center, 0.6) }
 
 // A clear cell has a green lamp in it, and a tile that's in the way has a red one. A wall or the
 // edge has an amber cross.
-pub fn Marker.color_at(self, point: Vec2, lens: Lens) -> Rgba {
+pub fn Lamp.color_at(self, point: Vec2, lens: Lens) -> Rgba {
   at = point - @center
   if @cell == :wall {
     cross = shapes.cross(vec2(at.x + at.y, at.x - at.y) * 0.707, 0.46)
@@ -93,8 +93,8 @@ pub fn Marker.color_at(self, point: Vec2, lens: Lens) -> Rgba {
     )
   }
 
-  lamp = if @cell == :gap { rgb(0.05, 2.2, 0.5) } else { rgb(2, 0.03, 0.03) }
-  (lamp * lens.cover(at.length() - 0.27)).with_alpha(lens.cover(at.length() - 0.4))
+  color = if @cell == :gap { rgb(0.05, 2.2, 0.5) } else { rgb(2, 0.03, 0.03) }
+  (color * lens.cover(at.length() - 0.27)).with_alpha(lens.cover(at.length() - 0.4))
 }
 
 const flash_seconds: F32 = 0.5

@@ -61,10 +61,10 @@ fn draw_tiles(
       tile = still.shivering(hand.urge_at(still.cell), time)
       own = tile.color_at(at, light.thaw_at(tile.cell), time, lens)
 
-      // A hot tile takes little of the lamps' light, which would bleach it.
-      lamps = vehicle.light_at(at) * (0.5 / (1 + own.r * 3))
+      // A hot tile takes little of the ambulance's light, which would bleach it.
+      beams = vehicle.light_at(at) * (0.5 / (1 + own.r * 3))
       shed = light.color_at(tile.cell) * 0.25 + rings.welcome_at(tile.cell, parked)
-      (own.rgb() + lamps + shed).with_alpha(own.a)
+      (own.rgb() + beams + shed).with_alpha(own.a)
     },
   )
 }
@@ -99,8 +99,8 @@ fn draw_ambulance(edit pass: RenderPass, round: Round, lens: Lens) {
   flashes = gpu.Buffer.of([Flash.of(round)])
   quads.draw(edit pass, flashes, :add, it => it.quad(), (at, it) => it.color_at(at))
 
-  markers = gpu.Buffer.of(ambulance.markers(round.crowd.field))
-  quads.draw(edit pass, markers, :alpha, it => it.quad(), (at, it) => it.color_at(at, lens))
+  lamps = gpu.Buffer.of(ambulance.lamps(round.crowd.field))
+  quads.draw(edit pass, lamps, :alpha, it => it.quad(), (at, it) => it.color_at(at, lens))
 }
 
 fn draw_rings(edit pass: RenderPass, round: Round, lens: Lens) {
