@@ -166,7 +166,7 @@ It's all in site/src. Read it in this order.
 |-|-|
 | grid, moves, field | The rules, in whole numbers, with their claims |
 | routes | The fewest moves round the walls, for the ambulance and for the autopilot's hauls |
-| crowd, hand, siren, horn | Which hops are tried, and when each tile last moved |
+| crowd, hand, siren, horn, recharge | Which hops are tried, when each tile last moved, and when the siren and the horn are ready |
 | district, round, autopilot, game | The layouts, one crossing, and one round after another |
 | lens, art/ | The camera and the shaders, beginning at art/scene.stet |
 | session, status, records, app, help | The page |

@@ -67,8 +67,9 @@ html, body { height: 100%; overflow: hidden; }
 .controls [aria-pressed="true"] { color: var(--primary-text); }
 
 /* Each button fills from the left as it recharges. */
-.siren { background: linear-gradient(#2459d8, #2459d8) no-repeat #141b30; color: white; touch-action: none; }
-.horn { background: linear-gradient(#a85a08, #a85a08) no-repeat #141b30; color: white; touch-action: none; }
+.siren, .horn { background: linear-gradient(var(--charge), var(--charge)) no-repeat #141b30; color: white; touch-action: none; }
+.siren { --charge: #2459d8; }
+.horn { --charge: #a85a08; }
 
 .steering { display: flex; gap: 0.25rem; }
 .steering button { background: #141b30; touch-action: none; }

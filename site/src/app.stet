@@ -9,7 +9,7 @@ import ./help { ColorLegend, Help }
 import ./lens
 import ./records
 import ./session
-import ./status { Status, as_clock }
+import ./status { Readiness, Status, as_clock }
 
 type Control = steer(Heading) | siren | horn | autopilot | close_up | restart | next | help
 
@@ -118,8 +118,7 @@ view Buttons(now: Status) {
       class="siren"
       label="Siren"
       disabled={now.has_arrived()}
-      is_ready={now.can_sound_siren}
-      percent={now.siren_percent}
+      readiness={now.siren}
       data-tip="Sweep pockets toward the lamps"
       data-tip-keys="S"
       on.use={use(:siren)}
@@ -130,8 +129,7 @@ view Buttons(now: Status) {
       class="horn"
       label="Horn"
       disabled={now.has_arrived()}
-      is_ready={now.can_sound_horn}
-      percent={now.horn_percent}
+      readiness={now.horn}
       data-tip="Shoo tiles off the lamps"
       data-tip-keys="H"
       on.use={use(:horn)}
@@ -167,11 +165,11 @@ view Buttons(now: Status) {
 
 // While it recharges it's only marked as disabled, since a button that really is can't keep or
 // refuse the focus.
-view SoundButton(label: Str, is_ready: Bool, percent: Int, children: view(), on.use, ...button) {
+view SoundButton(label: Str, readiness: Readiness, children: view(), on.use, ...button) {
   <HaulButton
     aria-label={label}
-    aria-disabled={not is_ready}
-    style.background-size="{percent}% 100%"
+    aria-disabled={not readiness.can_sound}
+    style.background-size="{readiness.percent}% 100%"
     on.use={on.use()}
     ...
   >

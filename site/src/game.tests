@@ -153,7 +153,7 @@ test "the autopilot never sounds the horn, and drives on when a person does" {
   var game = Game()
   game.obey(:toggle_autopilot)
   game.hold(none, 10)
-  expect game.round.horn.age > 10
+  expect game.round.horn.recharge.age > 10
   game.obey(:sound_horn)
   game.hold(none, 1)
   expect game.is_on_autopilot() and not game.round.can_sound_horn()

@@ -6,6 +6,7 @@ import ./field { ambulance_at }
 import ./grid { Heading }
 import ./hand { Hand, Touch }
 import ./horn { Horn }
+import ./recharge { Recharge }
 import ./siren { Siren }
 
 // The crowd jostles for this long before a round begins, so that it already has its channels.
@@ -43,8 +44,8 @@ pub type Round {
   claim every pub method {
     if Crowd.shoo called {
       Crowd.shoo.calls.size == 1
-        and old @horn.age >= 2
-        and @horn.age == 0
+        and old @horn.recharge.age >= 2
+        and @horn.recharge.age == 0
         and @has_begun
         and not old @has_arrived()
     } else {
@@ -73,28 +74,28 @@ pub spec fn Round.is_fresh(self) -> Bool {
     and @crowd.field.heading == :east
     and @clock == 0
     and not @has_begun
-    and @horn.age >= 2
+    and @horn.recharge.age >= 2
 }
 
 pub fn Round.has_arrived(self) -> Bool { @crowd.field.has_arrived() }
 
 fn Round.center(self) -> Vec2 { ambulance_at(@crowd.field.place).center() }
 
-pub fn Round.can_sound_siren(self) -> Bool { @siren.is_ready() and not @has_arrived() }
+pub fn Round.can_sound_siren(self) -> Bool { @siren.recharge.is_ready() and not @has_arrived() }
 
 pub fn Round.sound_siren(edit self) {
   if @can_sound_siren() {
     center = ambulance_at(@crowd.field.place).beyond(@crowd.field.heading, 2)
-    @siren = Siren { center, age: 0 }
+    @siren = Siren { center, recharge: Recharge { age: 0 } }
     @has_begun = true
   }
 }
 
-pub fn Round.can_sound_horn(self) -> Bool { @horn.is_ready() and not @has_arrived() }
+pub fn Round.can_sound_horn(self) -> Bool { @horn.recharge.is_ready() and not @has_arrived() }
 
 pub fn Round.sound_horn(edit self) {
   // It sounds whenever it may, and otherwise leaves nothing to happen later.
-  claim (Crowd.shoo called) == (old @horn.age >= 2 and not old @has_arrived())
+  claim (Crowd.shoo called) == (old @horn.recharge.age >= 2 and not old @has_arrived())
   claim Crowd.shoo called or identical(self, old self)
 
   // It doesn't steer, drop a haul or use up the siren.
@@ -104,7 +105,7 @@ pub fn Round.sound_horn(edit self) {
 
   if @can_sound_horn() {
     @crowd.shoo()
-    @horn = Horn { heading: @crowd.field.heading, age: 0 }
+    @horn = Horn { heading: @crowd.field.heading, recharge: Recharge { age: 0 } }
     @has_begun = true
   }
 }
@@ -136,7 +137,7 @@ pub fn Round.step(edit self, touch: Touch?, seconds: F32) {
   }
 
   // The horn recharges by the same seconds.
-  claim identical(@horn.age, old @horn.age + F64(seconds))
+  claim identical(@horn.recharge.age, old @horn.recharge.age + F64(seconds))
 
   // The heading stays, and the ambulance goes at most one cell that way.
   spec place = old @crowd.field.place
@@ -146,8 +147,8 @@ pub fn Round.step(edit self, touch: Touch?, seconds: F32) {
 
   was_parked = @has_arrived()
   @hand.follow(touch, seconds)
-  @siren.age += seconds
-  @horn.age += F64(seconds)
+  @siren.recharge.age += seconds
+  @horn.recharge.age += F64(seconds)
   @crowd.jostle(seconds, gap => @hand.urge_at(gap.center()).plus(@siren.urge_at(gap.center())))
 
   // It waits for its picture, so that it doesn't dart across a hollow.

@@ -230,6 +230,16 @@ test "a horn that's recharging moves nothing" {
   expect round.crowd.field.at(Spot { x: 13, y: 35 }) == :tile
 }
 
+test "the horn comes ready on its 120th step, and the siren on its 1,201st" {
+  var round = round_on(solid_but_for([]))
+  round.sound_horn()
+  round.sound_siren()
+  for step in 1..=1201 {
+    round.step(none, tick)
+    expect round.can_sound_horn() == (step >= 120) and round.can_sound_siren() == (step == 1201)
+  }
+}
+
 test "the horn and the siren recharge separately" {
   var round = Round(:market, 1)
   round.sound_horn()

@@ -16,6 +16,9 @@ pub table Advice | text: Str {
   rest           | "The ambulance got through."
 }
 
+// Of the siren or the horn. `percent` is how far it has recharged.
+pub data Readiness { percent: Int, can_sound: Bool }
+
 pub data Status {
   district: District,
   heading: Heading,
@@ -23,10 +26,8 @@ pub data Status {
   seconds: Size,
   tiles: Int,
   gaps: Int,
-  siren_percent: Int,
-  can_sound_siren: Bool,
-  horn_percent: Int,
-  can_sound_horn: Bool,
+  siren: Readiness,
+  horn: Readiness,
   is_on_autopilot: Bool,
   was_helped: Bool,
   advice: Advice,
@@ -49,10 +50,11 @@ pub fn Status.of(game: Game) -> Status {
     seconds: round.clock.floor().to_int_clamped(0, 1_000_000),
     tiles: crowd.field.count(:tile),
     gaps: crowd.field.count(:gap),
-    siren_percent: (round.siren.charge() * 100).to_int_clamped(0, 100),
-    can_sound_siren: round.can_sound_siren(),
-    horn_percent: (round.horn.charge() * 100).to_int_clamped(0, 100),
-    can_sound_horn: round.can_sound_horn(),
+    siren: Readiness {
+      percent: round.siren.recharge.percent(),
+      can_sound: round.can_sound_siren(),
+    },
+    horn: Readiness { percent: round.horn.recharge.percent(), can_sound: round.can_sound_horn() },
     is_on_autopilot: game.is_on_autopilot(),
     was_helped: game.was_helped,
     advice: advice_for(game),

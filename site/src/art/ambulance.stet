@@ -108,7 +108,7 @@ pub fn Flash.of(round: Round) -> Flash {
   Flash {
     center: round.shown_center + out * (half_size + 0.5),
     half_size: if out.y == 0 { vec2(0.5, half_size.y) } else { vec2(half_size.x, 0.5) },
-    strength: saturate(1 - F32(round.horn.age) / flash_seconds),
+    strength: saturate(1 - F32(round.horn.recharge.age) / flash_seconds),
   }
 }
 
