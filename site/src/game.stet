@@ -25,23 +25,23 @@ pub type Order =
   | toggle_autopilot
   | press(at: Vec2)
 
-// `unattended` is the seconds since the page opened, until the first press or order. `was_helped`
-// says whether the autopilot has driven any of this round. `has_asked_for_help` says whether the
-// player has ever switched the autopilot on, and `has_chosen_round` whether they've ever begun a
-// round.
+// It's `undecided` from when the page opens until the first press or order, or until the autopilot
+// has waited long enough. Meanwhile the player's pointer still jiggles the crowd.
+type Driver = undecided(waited: F32) | player | autopilot(Autopilot)
+
+// `was_helped` says whether the autopilot has driven any of this round. `has_asked_for_help` says
+// whether the player has ever switched the autopilot on, and `has_chosen_round` whether they've
+// ever begun a round.
 pub type Game {
   pub readonly round: Round,
   pub readonly was_helped: Bool = false,
   rounds_begun: Int = 1,
-  autopilot: Autopilot? = none,
-  unattended: F32? = 0,
+  driver: Driver = :undecided(0),
   has_asked_for_help: Bool = false,
   has_chosen_round: ProofOnly<Bool> = proof_only(false),
 }
   // Once the player has begun a round, they get no help that they didn't ask for.
-  claim if @has_chosen_round and not @has_asked_for_help {
-    not @was_helped and @autopilot is none and @unattended is none
-  }
+  claim if @has_chosen_round and not @has_asked_for_help { not @was_helped and @driver is :player }
   // Until another round begins, the rules hold for the autopilot as they do for a person.
   claim every method {
     @rounds_begun > old @rounds_begun or @round.follows(old @round)
@@ -50,7 +50,7 @@ pub type Game {
   claim every method { @rounds_begun == old @rounds_begun or @round.is_fresh() }
   // Once the wait for the autopilot is over, it never begins again.
   claim every method {
-    if old @unattended is none { @unattended is none }
+    if old @driver is not :undecided(_) { @driver is not :undecided(_) }
   }
   // Once the autopilot has steered, the round counts as helped until another begins.
   claim every pub method {
@@ -61,7 +61,7 @@ pub type Game {
 
 pub fn Game.new() -> Game { Game { round: Round(:market, 1) } }
 
-pub fn Game.is_on_autopilot(self) -> Bool { @autopilot is not none }
+pub fn Game.is_on_autopilot(self) -> Bool { @driver is :autopilot(_) }
 
 pub fn Game.obey(edit self, order: Order) {
   // Only beginning again touches the round's clock, or whether it counts as helped.
@@ -77,7 +77,7 @@ pub fn Game.obey(edit self, order: Order) {
   claim @has_asked_for_help
     == (old @has_asked_for_help or (order is :toggle_autopilot and not old @is_on_autopilot()))
 
-  claim @unattended is none
+  claim @driver is not :undecided(_)
   claim @is_on_autopilot() == match order {
     :toggle_autopilot => not old @is_on_autopilot()
     :begin(_) => old @is_on_autopilot() and @has_asked_for_help
@@ -106,58 +106,37 @@ pub fn Game.obey(edit self, order: Order) {
       and @round.crowd.field.heading == old @round.crowd.field.heading
   }
 
-  @unattended = none
+  @choose_driver_for_order(order)
   match order {
     :begin(district) => {
-      if not @has_asked_for_help { @autopilot = none }
       @begin(district)
       @has_chosen_round = proof_only(true)
     }
-    :steer(heading) => @take_wheel(heading)
+    :steer(heading) => @round.steer(heading)
     :sound_siren => @round.sound_siren()
     :sound_horn => @round.sound_horn()
-    :toggle_autopilot => if @is_on_autopilot() { @autopilot = none } else { @switch_on() }
-    :press(landing) => @take_over(landing)
+    :toggle_autopilot => {}
+    :press(landing) => @round.press(landing)
   }
 }
 
-fn Game.take_over(edit self, landing: Vec2) {
-  @autopilot = none
-  @round.press(landing)
-}
-
-fn Game.take_wheel(edit self, heading: Heading) {
-  if @round.has_arrived() { return }
-  @autopilot = none
-  @round.steer(heading)
-}
-
+// Whoever was driving goes on, and the autopilot plans afresh for the new field.
 fn Game.begin(edit self, district: District) {
   @rounds_begun += 1
   @round = Round(district, @rounds_begun)
   @was_helped = false
-  if @is_on_autopilot() { @engage_autopilot() }
+  if edit @driver is :autopilot(pilot) { pilot = Autopilot(@round.crowd.field) }
 }
 
-fn Game.switch_on(edit self) {
-  @has_asked_for_help = true
-  @engage_autopilot()
-}
-
-fn Game.engage_autopilot(edit self) {
-  proved require @has_asked_for_help or not @has_chosen_round
-
-  (@autopilot, @unattended) = (Autopilot(@round.crowd.field), none)
-}
-
-// A press takes over from the autopilot.
+// Settles who is driving, and then has them play the round for these seconds. `touch` is the
+// player's.
 pub fn Game.step(edit self, touch: Touch?, seconds: F32) {
   // Only the autopilot leaves a round without being told to, and only one that's finished.
   claim @round.follows(old @round) or (@is_on_autopilot() and old @round.has_arrived())
 
   // It never takes the crowd from somebody who has pressed or given an order.
-  claim if touch?.is_pressed == true { not @is_on_autopilot() and @unattended is none }
-  claim if old @unattended is none and not old @is_on_autopilot() { not @is_on_autopilot() }
+  claim if touch?.is_pressed == true { @driver is :player }
+  claim if old @driver is :player { not @is_on_autopilot() }
 
   // What the autopilot does by itself never counts as the player's doing.
   claim @has_asked_for_help == old @has_asked_for_help
@@ -184,33 +163,57 @@ pub fn Game.step(edit self, touch: Touch?, seconds: F32) {
   // The autopilot doesn't use the horn.
   claim never uses Crowd.shoo
 
-  if touch?.is_pressed == true {
-    @unattended = none
-    if @is_on_autopilot() {
-      @autopilot = none
-      @round.let_go()
-    }
-  }
-
-  if edit @unattended is some(waited) { waited += seconds }
-  if (@unattended else 0) > seconds_before_autopilot { @engage_autopilot() }
-
-  if @is_on_autopilot() and not @round.has_arrived() { @was_helped = true }
-  guiding = @guiding_touch(touch, seconds)
-  if @is_on_autopilot() and @round.clock > seconds_before_siren { @round.sound_siren() }
-  @round.step(guiding, seconds)
-
-  if @is_on_autopilot() and @round.parked > seconds_at_hospital { @begin(@round.district.next()) }
+  @choose_driver_for_step(touch, seconds)
+  if @is_on_autopilot() { @step_on_autopilot(seconds) } else { @round.step(touch, seconds) }
 }
 
-// While the autopilot is on, it also sets the heading.
-fn Game.guiding_touch(edit self, persons: Touch?, seconds: F32) -> Touch? {
-  if edit @autopilot is some(pilot) {
-    if @round.has_arrived() { return none }
+// The autopilot steers, hauls and sounds the siren, which counts as help. Once it has arrived, it
+// waits a while, and then goes on to the next district.
+fn Game.step_on_autopilot(edit self, seconds: F32) {
+  var touch: Touch? = none
+  if edit @driver is :autopilot(pilot) and not @round.has_arrived() {
+    @was_helped = true
     decision = pilot.steer(@round.crowd.field, seconds)
     @round.steer(decision.heading)
-    decision.touch
-  } else {
-    persons
+    touch = decision.touch
+  }
+
+  if @round.clock > seconds_before_siren { @round.sound_siren() }
+  @round.step(touch, seconds)
+  if @round.parked > seconds_at_hospital { @begin(@round.district.next()) }
+}
+
+// ## Who is driving
+
+// Only the two `choose_driver` functions change that, and a press takes over in both. A new press
+// comes as an order, since it may be over before the next step. One that's still held when the
+// autopilot is switched on gives no new order, so only the step can see it.
+
+fn Game.choose_driver_for_order(edit self, order: Order) {
+  if order is :toggle_autopilot and not @is_on_autopilot() {
+    @has_asked_for_help = true
+    @driver = :autopilot(Autopilot(@round.crowd.field))
+  } else if not @is_on_autopilot() or @is_autopilot_stopped_by(order) {
+    @driver = :player
+  }
+}
+
+fn Game.is_autopilot_stopped_by(self, order: Order) -> Bool {
+  match order {
+    :press(_) | :toggle_autopilot => true
+    :steer(_) => not @round.has_arrived()
+    :begin(_) => not @has_asked_for_help
+    :sound_siren | :sound_horn => false
+  }
+}
+
+fn Game.choose_driver_for_step(edit self, touch: Touch?, seconds: F32) {
+  if touch?.is_pressed == true {
+    // There's no landing place to close the hand on, so it lets go, and closes under the pointer.
+    if @is_on_autopilot() { @round.let_go() }
+    @driver = :player
+  } else if edit @driver is :undecided(waited) {
+    waited += seconds
+    if waited > seconds_before_autopilot { @driver = :autopilot(Autopilot(@round.crowd.field)) }
   }
 }

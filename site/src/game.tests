@@ -37,6 +37,15 @@ test "a press that takes over in the middle of a haul grabs where it lands" {
   expect game.round.hand.at == press.at
 }
 
+test "a press that's still held takes over again at once, and grabs under the pointer" {
+  var game = Game()
+  game.hold(press, 1)
+  game.obey(:toggle_autopilot)
+  game.step(Touch { at: vec2(100, 10), is_pressed: true }, tick)
+  expect not game.is_on_autopilot() and not game.was_helped
+  expect game.round.hand.is_closed and game.round.hand.at == vec2(100, 10)
+}
+
 test "after any order, the autopilot no longer starts by itself" {
   orders: List<Order> = each(
     [:begin(:market)],
