@@ -107,7 +107,7 @@ A proof covers every possible play, while a test tries some. These commands chec
     stet prove
     stet test
 
-The tests take about ten minutes, since the page's tests draw in software, in Chromium.
+The tests take ten to twenty minutes, since the page's tests draw in software, in Chromium.
 
 ### What is proved
 The proofs are about the game behind the page. Where part of a rule is only tested, its entry says so.
@@ -169,8 +169,12 @@ It's all in site/src. Read it in this order.
 | crowd, hand, siren, horn, recharge | Which hops are tried, when each tile last moved, and when the siren and the horn are ready |
 | district, round, autopilot, game | The layouts, one crossing, and one round after another |
 | lens, art/ | The camera and the shaders, beginning at art/scene.stet |
-| session, status, records, app, help | The page |
+| session, controls, status, records, app, help | The page |
 
 moves.stet defines a hop, an advance and a change of heading, apart from the code that makes them. A field has a history, which only proofs see, and each entry has to be one such move from the last. A round can only add to that history, so a new way to move a tile has to be proved lawful too.
+
+A module's tests are beside it, in a .tests file. The tests that open the page are in page_tests/, in a file for each subject, and those of the page as a whole are in app.tests. They share the helpers in page_tests/helpers/. To run one subject, name its file:
+
+    stet test site/src/page_tests/siren.tests
 
 The page uses Stet's look, icons, dialog, tooltips and shortcuts. It leaves out extra/zoomable and extra/gestures, since they pan by dragging, and here a drag hauls gaps. The close-up follows the ambulance by itself.

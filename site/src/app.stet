@@ -1,8 +1,9 @@
 // The page: the field, with the score above it and the steering and a caption below.
 import browser
 import icons { Icon }
-import widgets/shortcuts { Command }
+import widgets/shortcuts
 import widgets/tooltips
+import ./controls { Control, commands, hear_shortcut, use }
 import ./district { District }
 import ./grid { Heading }
 import ./help { ColorLegend, Help }
@@ -10,44 +11,6 @@ import ./lens
 import ./records
 import ./session
 import ./status { Readiness, Status, as_clock }
-
-type Control = steer(Heading) | siren | horn | autopilot | close_up | restart | next | help
-
-const commands: List<Command<Control>> = [
-  Command { id: :steer(:east), label: "Steer ahead", keys: "w" },
-  Command { id: :steer(:north), label: "Steer left", keys: "q" },
-  Command { id: :steer(:south), label: "Steer right", keys: "e" },
-  Command { id: :steer(:west), label: "Steer back", keys: "x" },
-  Command { id: :siren, label: "Sound the siren", keys: "s" },
-  Command { id: :horn, label: "Sound the horn", keys: "h" },
-  Command { id: :autopilot, label: "Turn the autopilot on or off", keys: "a" },
-  Command { id: :close_up, label: "Zoom in or out", keys: "z" },
-  Command { id: :restart, label: "Start over", keys: "r" },
-  Command { id: :next, label: "Go to the next district", keys: "n" },
-  Command { id: :help, label: "Show this help", keys: "?" },
-]
-
-var listener = shortcuts.Listener()
-
-fn use(control: Control) {
-  now = session.latest else return
-  match control {
-    :steer(heading) => session.steer(heading)
-    :siren => session.give(:sound_siren)
-    :horn => session.sound_horn()
-    :autopilot => session.give(:toggle_autopilot)
-    :close_up => session.toggle_close_up()
-    :restart => session.give(:begin(now.district))
-    :next => session.give(:begin(now.district.next()))
-    :help => session.set_paused(true)
-  }
-}
-
-// The district list counts as a text field, and would keep the letters for itself.
-fn hear_shortcut(event: KeyEvent) {
-  control = @listener.press(KeyEvent { ..event, in_text_field: false }, commands) else return
-  if not event.repeat { use(control) }
-}
 
 view Page() {
   <main class="game dark" on.keydown={hear_shortcut(event)}>
@@ -114,136 +77,106 @@ view Toolbar(now: Status) {
 
 view Buttons(now: Status) {
   <div class="buttons">
-    <SoundButton
-      class="siren"
-      label="Siren"
-      disabled={now.has_arrived()}
-      readiness={now.siren}
-      data-tip="Sweep pockets toward the lamps"
-      data-tip-keys="S"
-      on.use={use(:siren)}
-    >
+    <SoundButton class="siren" control={:siren} readiness={now.siren} disabled={now.has_arrived()}>
       <Icon name={icons.siren}/>
     </SoundButton>
-    <SoundButton
-      class="horn"
-      label="Horn"
-      disabled={now.has_arrived()}
-      readiness={now.horn}
-      data-tip="Shoo tiles off the lamps"
-      data-tip-keys="H"
-      on.use={use(:horn)}
-    >
+    <SoundButton class="horn" control={:horn} readiness={now.horn} disabled={now.has_arrived()}>
       <Icon name={icons.megaphone}/>
     </SoundButton>
-    <button
-      class="ghost"
-      aria-label="Autopilot"
-      aria-pressed={now.is_on_autopilot}
-      data-tip="Watch it play itself"
-      data-tip-keys="A"
-      on.click={use(:autopilot)}
-    >
-      <Icon name={icons.bot}/><span class="word">"Autopilot"</span>
-    </button>
-    <IconButton
-      label="Close-up"
-      data-tip-keys="Z"
-      aria-pressed={session.is_close_up}
-      on.click={use(:close_up)}
-    >
+    <ClickButton class="ghost" control={:autopilot} aria-pressed={now.is_on_autopilot}>
+      <Icon name={icons.bot}/><span class="word">{Control.autopilot.label()}</span>
+    </ClickButton>
+    <ClickButton class="ghost icon" control={:close_up} aria-pressed={session.is_close_up}>
       <Icon name={icons.zoom_in}/>
-    </IconButton>
-    <IconButton label="Start over" data-tip-keys="R" on.click={use(:restart)}>
-      <Icon name={icons.rotate_ccw}/>
-    </IconButton>
-    <IconButton label="How it works" data-tip-keys="?" on.click={use(:help)}>
+    </ClickButton>
+    <ClickButton class="ghost icon" control={:restart}><Icon name={icons.rotate_ccw}/></ClickButton>
+    <ClickButton class="ghost icon" control={:help}>
       <Icon name={icons.circle_question_mark}/>
-    </IconButton>
+    </ClickButton>
   </div>
 }
 
 // While it recharges it's only marked as disabled, since a button that really is can't keep or
 // refuse the focus.
-view SoundButton(label: Str, readiness: Readiness, children: view(), on.use, ...button) {
+view SoundButton(control: Control, readiness: Readiness, children: view(), ...button) {
   <HaulButton
-    aria-label={label}
+    control={control}
     aria-disabled={not readiness.can_sound}
     style.background-size="{readiness.percent}% 100%"
-    on.use={on.use()}
     ...
   >
     children()
-    <span class="word">{label}</span>
+    <span class="word">{control.label()}</span>
   </HaulButton>
+}
+
+// The steering buttons' arrows read ← ↑ ↓ →, whichever way the picture is turned.
+table place_in_row(arrow: Heading) -> Int {
+  :west  => 0
+  :north => 1
+  :south => 2
+  :east  => 3
+}
+
+view Steering(now: Status) {
+  live headings =
+    Heading.all.sorted_by(heading => place_in_row(lens.on_screen(heading, session.is_turned)))
+
+  <div class="steering" role="group" aria-label="Steering">
+    for heading in @headings {
+      <HaulButton
+        class="ghost icon"
+        control={:steer(heading)}
+        aria-pressed={now.heading == heading}
+      >
+        match lens.on_screen(heading, session.is_turned) {
+          :east => <Icon name={icons.arrow_right}/>
+          :south => <Icon name={icons.arrow_down}/>
+          :west => <Icon name={icons.arrow_left}/>
+          :north => <Icon name={icons.arrow_up}/>
+        }
+      </HaulButton>
+    }
+  </div>
 }
 
 // A button that can be used during a haul. It acts once, as soon as it's pressed, since a click
 // comes late, and never for a second finger. It leaves the focus where it is, since the space bar's
 // haul would end if the crowd lost it.
-view HaulButton(children: view(), on.use, ...button) {
+view HaulButton(control: Control, children: view(), ...button) {
   fn hear_key(event: KeyEvent) {
     if event.key is not ("Enter" | " ") { return }
     event.prevent_default()
-    if not event.repeat { on.use() }
+    if not event.repeat { use(control) }
   }
 
-  <button
-    on.pointerdown={if event.button == 0 { on.use() }}
+  <LabeledButton
+    control={control}
+    on.pointerdown={if event.button == 0 { use(control) }}
     on.mousedown={event.prevent_default()}
     on.keydown={hear_key(event)}
     on.keyup={if event.key == " " { event.prevent_default() }}
     // A screen reader may click it with neither a pointer nor a key.
-    on.click={if event.click_count == 0 { on.use() }}
+    on.click={if event.click_count == 0 { use(control) }}
+    ...
+  >
+    children()
+  </LabeledButton>
+}
+
+view ClickButton(control: Control, children: view(), ...button) {
+  <LabeledButton control={control} on.click={use(control)} ...>children()</LabeledButton>
+}
+
+view LabeledButton(control: Control, children: view(), ...button) {
+  <button
+    aria-label={control.label()}
+    data-tip={control.tip()}
+    data-tip-keys={control.key_cap()}
     ...
   >
     children()
   </button>
-}
-
-table steering_label(heading: Heading) -> (Str, Str) {
-  :east  => ("Ahead", "W")
-  :north => ("Left", "Q")
-  :south => ("Right", "E")
-  :west  => ("Back", "X")
-}
-
-// Their arrows read ← ↑ ↓ →, whichever way the picture is turned.
-view Steering(now: Status) {
-  live headings: List<Heading> = if session.is_turned {
-    [:north, :east, :west, :south]
-  } else {
-    [:west, :north, :south, :east]
-  }
-
-  <div class="steering" role="group" aria-label="Steering">
-    for heading in @headings {
-      (label, shortcut) = steering_label(heading)
-      <SteeringButton label={label} data-tip-keys={shortcut} heading={heading} now={now}/>
-    }
-  </div>
-}
-
-view SteeringButton(label: Str, heading: Heading, now: Status, ...button) {
-  <HaulButton
-    class="ghost icon"
-    aria-label={label}
-    aria-pressed={now.heading == heading}
-    data-tip={label}
-    on.use={session.steer(heading)}
-    ...
-  >
-    match lens.on_screen(heading, session.is_turned) {
-      :east => <Icon name={icons.arrow_right}/>
-      :south => <Icon name={icons.arrow_down}/>
-      :west => <Icon name={icons.arrow_left}/>
-      :north => <Icon name={icons.arrow_up}/>
-    }
-  </HaulButton>
-}
-
-view IconButton(label: Str, children: view(), ...button) {
-  <button class="ghost icon" aria-label={label} data-tip={label} ...>children()</button>
 }
 
 view Arrival(now: Status) {

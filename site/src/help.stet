@@ -1,6 +1,8 @@
 // Explains the rule and the controls.
 import widgets/dialog { Dialog }
+import ./controls { Control }
 import ./field { Limit }
+import ./grid { Heading }
 
 pub view Help(limit: Limit, children: view(), on.close) {
   <Dialog class="help" aria-label="How it works" on.close={on.close()}>
@@ -22,23 +24,27 @@ pub view Help(limit: Limit, children: view(), on.close) {
       "gaps that it touches. The ambulance moves a cell when all of its lamps are green."
     </p>
     <p>
-      "Steer ahead, left, right or back with the four arrow buttons, or with W, Q, E and X. The "
-      "ambulance never turns. Its lamps go to the side that leads, so a sidestep takes nine gaps "
-      "and not four. An amber cross is a wall or the edge."
+      "Steer ahead, left, right or back with the four arrow buttons, or with {key_for(:east)}, "
+      "{key_for(:north)}, {key_for(:south)} and {key_for(:west)}. The ambulance never turns. Its "
+      "lamps go to the side that leads, so a sidestep takes nine gaps and not four. An amber cross "
+      "is a wall or the edge."
     </p>
     <p>
       "Bring it exactly into its bay, from any side. “To go” is the fewest moves to there, and the "
       "dashed line shows one way."
     </p>
     <p>
-      "The horn (H) shoos tiles off the lamps. Each steps straight out, or sideways from an end "
-      "lamp, if there’s a gap there and room to hop into it. The horn recharges in two seconds."
+      "The horn ({Control.horn.key_cap()}) shoos tiles off the lamps. Each steps straight out, or "
+      "sideways from an end lamp, if there’s a gap there and room to hop into it. The horn "
+      "recharges in two seconds."
     </p>
     <p>"With a keyboard, Tab to the crowd. The arrows point, and holding the space bar presses."</p>
     children()
     <footer><button class="primary" on.click={on.close()}>"Back to the crowd"</button></footer>
   </Dialog>
 }
+
+fn key_for(heading: Heading) -> Text { Control.steer(heading).key_cap() }
 
 pub view ColorLegend() {
   <p class="legend">"just moved"<span class="ramp"></span>"frozen"</p>

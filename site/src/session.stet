@@ -35,14 +35,6 @@ type Input = order(Order) | press(uv: Vec2)
 
 pub fn give(order: Order) { @inputs.push(:order(order)) }
 
-pub fn steer(heading: Heading) {
-  if not @is_paused { give(:steer(heading)) }
-}
-
-pub fn sound_horn() {
-  if not @is_paused { give(:sound_horn) }
-}
-
 pub fn set_paused(is_paused: Bool) { @is_paused = is_paused }
 
 pub fn toggle_close_up() { @is_close_up = not @is_close_up }
