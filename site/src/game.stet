@@ -189,6 +189,7 @@ fn Game.step_on_autopilot(edit self, seconds: F32) {
 // comes as an order, since it may be over before the next step. One that's still held when the
 // autopilot is switched on gives no new order, so only the step can see it.
 
+// Any order ends the wait for the autopilot to start by itself.
 fn Game.choose_driver_for_order(edit self, order: Order) {
   if order is :toggle_autopilot and not @is_on_autopilot() {
     @has_asked_for_help = true
@@ -207,6 +208,7 @@ fn Game.is_autopilot_stopped_by(self, order: Order) -> Bool {
   }
 }
 
+// A held press takes over. Until something does, this counts the wait for the autopilot.
 fn Game.choose_driver_for_step(edit self, touch: Touch?, seconds: F32) {
   if touch?.is_pressed == true {
     // There's no landing place to close the hand on, so it lets go, and closes under the pointer.

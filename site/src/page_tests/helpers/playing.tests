@@ -78,6 +78,7 @@ pub fn use_while_hauling(tab: BrowserTab, button: Str, hauler: Presser, presser:
   expect has_ring_at(tab, x + 120, y)
 }
 
+// The ways to haul and to work a button at the same time.
 pub const haulers_and_pressers: List<(Presser, Presser)> = [
   (:finger, :shortcut), (:finger, :finger), (:space, :mouse),
 ]
