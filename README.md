@@ -11,7 +11,7 @@ Then open http://127.0.0.1:8080. If you leave the page alone for ten seconds, an
 ## Make a first crossing
 The first district is Night Market, where the way is straight. The ambulance starts at the left and its bay is at the right. In a tall window, it drives from the bottom to the top.
 
-1. Press **R** to begin a round of your own. The score reads "To go 101" and "Time 0:00".
+1. Open the page afresh, and press **R** to begin a round of your own. The score reads "To go 101" and "Time 0:00".
 2. Find the four lamps in front of the ambulance. Each is red over a tile and green over a gap, and the ambulance moves one cell when all of them are green.
 3. Press **S** to sound the siren, which sweeps pockets of gaps toward the lamps. Within a few seconds the ambulance moves, and "To go" falls.
 4. The gaps that it drove into are now behind it. Press on them, drag them slowly round its side to the lamps, and let go.

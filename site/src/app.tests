@@ -1,8 +1,10 @@
 import shading { vec2 }
 import test_tabs { css, open_tab, wait }
 import ./page_tests/helpers/canvas { color_of, draw_frame, is_dark }
-import ./page_tests/helpers/playing { cross_by_autopilot, wait_for_arrival }
-import ./page_tests/helpers/screen { advice, open_game, score, shown_district }
+import ./page_tests/helpers/playing {
+  cross_by_autopilot, cross_straight_course_by_hand, wait_for_arrival,
+}
+import ./page_tests/helpers/screen { advice, open_game, score, shown_district, to_go }
 
 with test_tabs
 
@@ -50,6 +52,21 @@ test "the first screen gives the score, the census and what to do" {
   expect score(tab) == ["101", "0:00"]
   expect tab.texts(css(".census")) == ["8,474 tiles · 334 gaps · at most 6 neighbors"]
   expect advice(tab) == "Press on a glowing pocket, and drag it to the ambulance’s lamps."
+}
+
+test "a first crossing goes as README.md says" {
+  set_time_limit(8m)
+  tab = open_game()
+  tab.press("r")
+  wait(200ms)
+  expect shown_district(tab) == :market and score(tab) == ["101", "0:00"]
+  tab.press("s")
+  wait(5s)
+  expect to_go(tab) < 101
+
+  cross_straight_course_by_hand(tab)
+  expect tab.texts(css(".arrival > *"))
+    == ["Through in {score(tab)[1]}", "That’s your best here.", "On to Festival Park"]
 }
 
 test "every district shows its own census, and its limit both there and in the help" {
